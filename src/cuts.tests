@@ -1,0 +1,40 @@
+fn complaint(text: Str) -> Text {
+  _ = parse(text) catch e { return e.message }
+  "accepted"
+}
+
+test "a log reads back as it was written" (first: Cut, rest: List<Cut>) {
+  cuts = [first] + rest
+  rows = cuts.map(cut => "{cut.setting.speed},{cut.setting.power},{cut.outcome.name}\n")
+  expect parse("speed,power,outcome\n" + rows.join("")) == cuts
+}
+
+test "a spreadsheet's export is read, whatever its case, separator and other columns" {
+  text = "\u{feff}Outcome;Note; Power ;SPEED\r\n Burred ;edge, left;80; 1200\r\n;;;\r\n"
+  expect parse(text) == [Cut { setting: Setting { speed: 1200, power: 80 }, outcome: :burred }]
+}
+
+test "a number has to be whole and in range" {
+  cell = each("12.5", "-1", "1000001", "99999999999999999999", "fast", "")
+  expect complaint("speed,power,outcome\n1,1,clean\n{cell},1,clean\n")
+    == "line 3: the speed should be a whole number from 0 to 1000000, not '{cell}'"
+}
+
+test "a cut with an unknown grade, or none, is refused" {
+  cell = each("ok", "")
+  expect complaint("speed,power,outcome\n1,1,{cell}\n")
+    == "line 2: the outcome should be clean, burred, burned or unfinished, not '{cell}'"
+}
+
+expect complaint("") == "there are no test cuts"
+expect complaint("speed,power,outcome\n") == "there are no test cuts"
+expect complaint("speed,watts,outcome\n1,1,clean\n") == "the first line names no power column"
+
+expect complaint("speed,power,outcome\n1,1\n")
+  == "a row has a different number of cells than the header, on line 2"
+
+test "a damaged log is read or refused, and never crashes" (position: u8, byte: u8) {
+  var log = copy "speed,power,outcome\n10,20,clean\n\"30\",40,burned\n".bytes
+  log[Int(position) % log.size] = byte
+  _ = complaint(log.utf8_lossy())
+}
