@@ -3,6 +3,7 @@ import cli
 import io
 import system
 import ./cuts { BadLog, Cut }
+import ./survey
 
 // Finds a laser's process window from a CSV of test cuts, with columns speed, power and outcome.
 data Options {
@@ -37,7 +38,8 @@ fn main() -> u8 {
     }
   }
 
-  io.write_stdout("{log.size.with_noun("cut", "cuts")}\n") catch e {
+  settings = survey.merge(log).size.with_noun("setting", "settings")
+  io.write_stdout("{log.size.with_noun("cut", "cuts")} at {settings}\n") catch e {
     return stop(:lost_output, "{e}")
   }
 

@@ -21,7 +21,7 @@ fn refusal(message: Str) -> CommandResult {
 
 test "the cuts come from a file or from standard input" with scenarios {
   with_tool(() => {
-    expect run_command("cuts.csv") == CommandResult { stdout: "6 cuts\n" }
+    expect run_command("cuts.csv") == CommandResult { stdout: "6 cuts at 6 settings\n" }
     expect run_command("-", input: square) == run_command("cuts.csv")
   })
 }
