@@ -7,3 +7,47 @@ pub const max_level = 1_000_000
 pub type Level = Int where 0 <= it <= max_level
 
 pub data Setting { speed: Level, power: Level }
+
+// Twice the triangle's signed area. It's positive if c lies to the left of the line from a to b,
+// and 0 if it lies on it.
+pub fn turn(a: Setting, b: Setting, c: Setting) -> Int {
+  (b.speed - a.speed) * (c.power - a.power) - (b.power - a.power) * (c.speed - a.speed)
+}
+
+// The settings from one corner to the other, including the edges.
+pub data Rect { low: Setting, high: Setting }
+
+pub fn Rect.around(settings: [Setting]) -> Rect {
+  require settings.size > 0
+
+  var low = settings[0], high = settings[0]
+  for setting in settings {
+    low = Setting { speed: min(low.speed, setting.speed), power: min(low.power, setting.power) }
+    high = Setting { speed: max(high.speed, setting.speed), power: max(high.power, setting.power) }
+  }
+
+  Rect { low, high }
+}
+
+// Speed and power have unrelated units, so lengths are measured with each axis stretched to the
+// same size, as on the plot. These are the spans that count as equal.
+pub data Scale { speed: Span, power: Span }
+pub type Span = Int where 1 <= it <= max_level
+
+pub fn Rect.scale(self) -> Scale {
+  Scale { speed: max(@high.speed - @low.speed, 1), power: max(@high.power - @low.power, 1) }
+}
+
+pub fn Scale.distance_squared(self, a: Setting, b: Setting) -> i128 {
+  across = i128((a.speed - b.speed) * @power)
+  up = i128((a.power - b.power) * @speed)
+  across * across + up * up
+}
+
+// Positive if d is inside the circle through a, b and c, which run counterclockwise, and 0 if it's
+// on that circle.
+pub fn Scale.circle_side(self, a: Setting, b: Setting, c: Setting, d: Setting) -> i128 {
+  @distance_squared(a, d) * turn(b, c, d)
+    + @distance_squared(b, d) * turn(c, a, d)
+    + @distance_squared(c, d) * turn(a, b, d)
+}

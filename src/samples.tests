@@ -15,3 +15,24 @@ pub fn cut_at(speed: Level, power: Level, outcome: Outcome) -> Cut {
 pub fn small_log(rows: [Row]) -> List<Cut> {
   rows.map(row => cut_at(row.speed, row.power, row.outcome))
 }
+
+// Reads a grid drawn with the highest power on top, and its lower left cut at speed 0 and power 0.
+// The letters are c for clean, r for burred, n for burned and u for unfinished. A dot has no cut.
+pub fn grid(picture: [Str], spacing: Int = 10) -> List<Cut> {
+  var log = List<Cut>()
+  for row, line in picture {
+    for column, letter in line.bytes {
+      outcome: Outcome = match letter {
+        'c' => :clean
+        'r' => :burred
+        'n' => :burned
+        'u' => :unfinished
+        else => continue
+      }
+
+      log.push(cut_at(column * spacing, (picture.size - 1 - row) * spacing, outcome))
+    }
+  }
+
+  log
+}
