@@ -51,3 +51,42 @@ pub fn Scale.circle_side(self, a: Setting, b: Setting, c: Setting, d: Setting) -
     + @distance_squared(b, d) * turn(c, a, d)
     + @distance_squared(c, d) * turn(a, b, d)
 }
+
+// How far a setting may drift each way. A margin of 0 would make a box with no inside.
+pub data Margin { speed: Span, power: Span }
+
+// The machine can be set to any multiple of these.
+pub data Steps { speed: Span = 1, power: Span = 1 }
+
+pub fn Steps.allow(self, setting: Setting) -> Bool {
+  setting.speed % @speed == 0 and setting.power % @power == 0
+}
+
+pub fn Rect.at(setting: Setting) -> Rect { Rect { low: setting, high: setting } }
+
+pub fn Rect.corners(self) -> [Setting; 4] {
+  [@low, Setting { ..@low, speed: @high.speed }, @high, Setting { ..@high, speed: @low.speed }]
+}
+
+pub fn Rect.grown(self, margin: Margin) -> Rect {
+  Rect {
+    low: Setting { speed: @low.speed - margin.speed, power: @low.power - margin.power },
+    high: Setting { speed: @high.speed + margin.speed, power: @high.power + margin.power },
+  }
+}
+
+// Whether the rectangle's inside meets a segment, or a triangle that runs counterclockwise. Just
+// touching doesn't count. Convex shapes miss each other only if a side of one separates them.
+pub fn Rect.overlaps(self, shape: [Setting]) -> Bool {
+  extent = Rect.around(shape)
+  if extent.high.speed <= @low.speed or extent.low.speed >= @high.speed { return false }
+  if extent.high.power <= @low.power or extent.low.power >= @high.power { return false }
+
+  corners = @corners()
+  for i, from in shape {
+    to = shape[(i + 1) % shape.size]
+    if corners.all(corner => turn(from, to, corner) <= 0) { return false }
+  }
+
+  true
+}

@@ -1,5 +1,6 @@
 // Small logs for the tests. They use few speeds and powers, so that cuts often share a setting, a
 // line or a circle.
+import random
 import ./cuts { Cut, Outcome }
 import ./plane { Level, Setting }
 
@@ -32,6 +33,20 @@ pub fn grid(picture: [Str], spacing: Int = 10) -> List<Cut> {
 
       log.push(cut_at(column * spacing, (picture.size - 1 - row) * spacing, outcome))
     }
+  }
+
+  log
+}
+
+// Up to 40 cuts within 24 units, mostly clean, so that a margin box often fits. An even seed puts
+// them on a grid.
+pub fn random_log(seed: u64) -> List<Cut> {
+  var rng = random.new(seed), log = List<Cut>()
+  spacing = if seed % 2 == 0 { 4 } else { 1 }
+  for _ in 0..rng.between(3, 40) {
+    outcome = if rng.chance(0.85) { Outcome.clean } else { Outcome.all[rng.between(1, 3)] }
+    speed = rng.between(0, 24 / spacing) * spacing
+    log.push(cut_at(speed, rng.between(0, 24 / spacing) * spacing, outcome))
   }
 
   log

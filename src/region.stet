@@ -1,0 +1,109 @@
+// The dependable region, and the search for the fastest margin box that fits in it.
+import ./mesh { Mesh }
+import ./plane { Margin, Rect, Setting, Steps }
+
+// The triangles whose three corners are clean, and the sides that only one of them has. Failure may
+// begin anywhere between a clean test and a failed one, so no other triangle is trusted.
+pub data Region { triangles: List<[Setting; 3]>, outline: List<[Setting; 2]> }
+
+pub fn dependable(mesh: Mesh) -> Region {
+  var triangles = List<[Setting; 3]>(), sides = Set<(Setting, Setting)>()
+  for corners in mesh.triangles {
+    if not corners.all(test => test.is_clean()) { continue }
+    (a, b, c) = (corners[0].setting, corners[1].setting, corners[2].setting)
+    triangles.push([a, b, c])
+    sides.extend([(a, b), (b, c), (c, a)])
+  }
+
+  var outline = List<[Setting; 2]>()
+  for (a, b) in sides {
+    if not sides.has((b, a)) { outline.push([a, b]) }
+  }
+
+  Region { triangles, outline }
+}
+
+// Returns the fastest setting on the machine's steps whose margin box lies in the region. Among
+// equally fast ones, it's the one with the lowest power.
+pub fn Region.fastest(self, margin: Margin, steps: Steps) -> Setting? {
+  var queue = Heap<Block>()
+  queue.push(@block(try @candidates(margin, steps), margin), is_more_promising)
+
+  // There can be 10^12 settings, so they're judged a block at a time, and a block is only split if
+  // the outline passes near it.
+  while queue.pop(is_more_promising) is some(block) {
+    if block.nearby.triangles.is_empty() { continue }
+    if block.nearby.outline.is_empty() { return block.best() }
+    if block.is_ruled_out(margin) { continue }
+    for half in halves(block.settings, steps) {
+      queue.push(block.nearby.block(half, margin), is_more_promising)
+    }
+  }
+
+  none
+}
+
+// The settings whose margin boxes lie in the rectangle around the region. The corners are on steps.
+fn Region.candidates(self, margin: Margin, steps: Steps) -> Rect? {
+  if @outline.is_empty() { return none }
+  Rect { low, high } = Rect.around(@outline.map(side => side[0]))
+  speeds = try on_steps(low.speed + margin.speed, high.speed - margin.speed, steps.speed)
+  powers = try on_steps(low.power + margin.power, high.power - margin.power, steps.power)
+  Rect {
+    low: Setting { speed: speeds.0, power: powers.0 },
+    high: Setting { speed: speeds.1, power: powers.1 },
+  }
+}
+
+// The first and last multiples of the step from low to high.
+fn on_steps(low: Int, high: Int, step: Int) -> (Int, Int)? {
+  first = low.round_up(step)
+  last = high.floor_div(step) * step
+  if first <= last { (first, last) } else { none }
+}
+
+// Some settings, and the parts of the region that their margin boxes could overlap.
+type Block { settings: Rect, nearby: Region }
+
+fn Region.block(self, settings: Rect, margin: Margin) -> Block {
+  reach = settings.grown(margin)
+  nearby = Region {
+    triangles: @triangles.filter(triangle => reach.overlaps(triangle)),
+    outline: @outline.filter(side => reach.overlaps(side)),
+  }
+
+  Block { settings, nearby }
+}
+
+fn Block.best(self) -> Setting { Setting { ..@settings.low, speed: @settings.high.speed } }
+
+fn is_more_promising(a: Block, b: Block) -> Bool {
+  (-a.best().speed, a.best().power) < (-b.best().speed, b.best().power)
+}
+
+// The settings whose boxes cross a given side form a convex set, so if a block's corners are in
+// that set, the whole block is. This always settles a block of one setting.
+fn Block.is_ruled_out(self, margin: Margin) -> Bool {
+  corners = @settings.corners()
+  @nearby.outline.any(side => corners.all(corner => Rect.at(corner).grown(margin).overlaps(side)))
+}
+
+// Splits two or more settings across the axis that has more steps.
+fn halves(settings: Rect, steps: Steps) -> [Rect; 2] {
+  Rect { low, high } = settings
+  across = (high.speed - low.speed) / steps.speed
+  up = (high.power - low.power) / steps.power
+  if across >= up {
+    speed = low.speed + across / 2 * steps.speed
+    [
+      Rect { low, high: Setting { ..high, speed } },
+      Rect { low: Setting { ..low, speed: speed + steps.speed }, high },
+    ]
+  } else {
+    power = low.power + up / 2 * steps.power
+    [
+      Rect { low, high: Setting { ..high, power } },
+      Rect { low: Setting { ..low, power: power + steps.power }, high },
+    ]
+  }
+}
