@@ -64,6 +64,10 @@ pub fn Steps.allow(self, setting: Setting) -> Bool {
 
 pub fn Rect.at(setting: Setting) -> Rect { Rect { low: setting, high: setting } }
 
+pub fn Rect.has(self, setting: Setting) -> Bool {
+  @low.speed <= setting.speed <= @high.speed and @low.power <= setting.power <= @high.power
+}
+
 pub fn Rect.corners(self) -> [Setting; 4] {
   [@low, Setting { ..@low, speed: @high.speed }, @high, Setting { ..@high, speed: @low.speed }]
 }

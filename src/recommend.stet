@@ -1,0 +1,81 @@
+// Chooses the setting to recommend.
+import ./cuts { Cut }
+import ./mesh { Mesh }
+import ./plane { Margin, Rect, Setting, Span, Steps }
+import ./region { Region }
+import ./safety
+
+pub data Recommendation {
+  setting: Setting,
+  margin: Margin,
+  power_room: Span,  // The widest power margin that the setting keeps, with the same speed margin.
+}
+
+pub fn Recommendation.box(self) -> Rect { Rect.at(@setting).grown(@margin) }
+
+// Returns the fastest setting that keeps the margin. Among equally fast ones, it's the one with the
+// most room for error in power.
+pub fn choose(
+  log: [Cut],
+  mesh: Mesh,
+  region: Region,
+  margin: Margin,
+  steps: Steps,
+) -> Recommendation? {
+  claim if result is some(chosen) { chosen.margin == margin }
+  claim if result is some(chosen) {
+    chosen.setting.speed % steps.speed == 0 and chosen.setting.power % steps.power == 0
+  }
+
+  // No cut within the margin ever failed, even at a setting that also passed.
+  claim if result is some(chosen) {
+    every cut in log {
+      if safety.is_within_margin(chosen.setting, margin, cut.setting) { cut.outcome == :clean }
+    }
+  }
+
+  // The corners of the margin box lie among the cuts.
+  claim if result is some(chosen) {
+    every corner: Setting {
+      if (corner.speed - chosen.setting.speed).abs() == margin.speed
+          and (corner.power - chosen.setting.power).abs() == margin.power {
+        safety.is_among(log, corner)
+      }
+    }
+  }
+
+  (setting, power_room) =
+    try fastest_with_most_room(region, margin, steps, mesh.bounds.scale().power)
+  chosen = Recommendation { setting, margin, power_room }
+  if not steps.allow(setting) or not safety.is_safe(log, mesh.triangles, chosen.box()) {
+    panic("the search chose a setting that isn't safe")
+  }
+
+  chosen
+}
+
+fn fastest_with_most_room(
+  region: Region,
+  margin: Margin,
+  steps: Steps,
+  power_span: Span,
+) -> (Setting, Span)? {
+  top_speed = (try region.fastest(margin, steps)).speed
+  room = last_where(margin.power, power_span, power => {
+    region.fastest(Margin { ..margin, power }, steps)?.speed == top_speed
+  })
+
+  setting = region.fastest(Margin { ..margin, power: room }, steps) else panic("that margin fits")
+  (setting, room)
+}
+
+// Bisects for the last number that passes a test. `low` passes, and none passes after one fails.
+fn last_where(low: Span, high: Span, passes: fn(Span) -> Bool) -> Span {
+  var good = low, bad: Int = high + 1
+  while bad - good > 1 {
+    middle = (good + bad) / 2
+    if passes(middle) { good = middle } else { bad = middle }
+  }
+
+  good
+}

@@ -1,0 +1,47 @@
+import ./mesh as meshes
+import ./model
+import ./region as regions
+import ./samples { at, cut_at, grid, random_log }
+import ./survey
+
+fn chosen_for(log: [Cut], margin: Margin, steps: Steps = Steps {}) -> Recommendation? {
+  mesh = meshes.triangulate(survey.merge(log))
+  choose(log, mesh, regions.dependable(mesh), margin, steps)
+}
+
+const five = Margin { speed: 5, power: 5 }
+
+test "of equally fast settings, the middle of the widest gap wins" {
+  log = grid(["cc", "cc", "cc", "cc", "nn", "cc", "cc"])
+  expect chosen_for(log, five)
+    == Recommendation { setting: at(5, 45), margin: five, power_room: 15 }
+}
+
+test "a setting that fails on a second try moves the recommendation away" {
+  log = grid(["cccc", "cccc", "cccc"])
+  expect chosen_for(log, five)?.setting == at(25, 10)
+  expect chosen_for(log + [cut_at(30, 10, :burred)], five)?.setting == at(15, 10)
+}
+
+test "the choice is the fastest, and none as fast has more room" (seed: u16, power: samples.Small) {
+  log = random_log(seed)
+  mesh = meshes.triangulate(survey.merge(log))
+  margin = Margin { speed: 2, power: power + 1 }
+  steps = Steps { speed: 1, power: 2 }
+  chosen = chosen_for(log, margin, steps)
+  expect chosen?.setting.speed == model.fastest(mesh, margin, steps)?.speed
+  if chosen is some(Recommendation { setting, power_room, .. }) {
+    expect model.fits(mesh, setting, Margin { ..margin, power: power_room })
+    roomier = model.fastest(mesh, Margin { ..margin, power: power_room + 1 }, steps)
+    expect roomier?.speed != setting.speed
+  }
+}
+
+test "any log and margin pass the safety check" (
+  first: Cut,
+  rest: List<Cut>,
+  margin: Margin,
+  steps: Steps,
+) {
+  _ = chosen_for([first] + rest, margin, steps)
+}

@@ -1,0 +1,56 @@
+// Checks a margin box against the log itself, so that a slip in the triangulation or the search
+// can't reach the shop floor.
+import ./cuts { Cut }
+import ./mesh { Triangle }
+import ./plane { Margin, Rect, Setting, turn }
+
+// Whether drifting by up to the margin could take the machine from one setting to the other.
+pub spec fn is_within_margin(center: Setting, margin: Margin, other: Setting) -> Bool {
+  (other.speed - center.speed).abs() <= margin.speed
+    and (other.power - center.power).abs() <= margin.power
+}
+
+// Whether the setting lies in a triangle of three cuts, and so in their convex hull.
+pub spec fn is_among(log: [Cut], setting: Setting) -> Bool {
+  any a in log {
+    any b in log {
+      any c in log { is_in_triangle(a.setting, b.setting, c.setting, setting) }
+    }
+  }
+}
+
+fn is_in_triangle(a: Setting, b: Setting, c: Setting, setting: Setting) -> Bool {
+  turn(a, b, c) > 0
+    and turn(a, b, setting) >= 0
+    and turn(b, c, setting) >= 0
+    and turn(c, a, setting) >= 0
+}
+
+// The triangles are only hints about which three cuts to try.
+fn is_surrounded(log: [Cut], hints: [Triangle], setting: Setting) -> Bool {
+  claim if result { is_among(log, setting) }
+
+  for hint in hints {
+    if not is_in_triangle(hint[0].setting, hint[1].setting, hint[2].setting, setting) { continue }
+    if hint.all(corner => log.any(cut => cut.setting == corner.setting)) { return true }
+  }
+
+  false
+}
+
+// Whether the box holds no failed cut, and lies in the tested area. That area is convex, so it's
+// enough that it holds the box's corners.
+pub fn is_safe(log: [Cut], hints: [Triangle], box: Rect) -> Bool {
+  claim if result {
+    every cut in log {
+      if box.has(cut.setting) { cut.outcome == :clean }
+    }
+  }
+
+  claim if result {
+    every corner in box.corners() { is_among(log, corner) }
+  }
+
+  log.all(cut => cut.outcome == :clean or not box.has(cut.setting))
+    and box.corners().all(corner => is_surrounded(log, hints, corner))
+}
