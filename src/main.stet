@@ -2,18 +2,32 @@
 import cli
 import io
 import system
+import ./analysis { Request }
 import ./cuts { BadLog, Cut }
-import ./survey
+import ./plane { Margin, Span, Steps }
+import ./report
 
 // Finds a laser's process window from a CSV of test cuts, with columns speed, power and outcome.
 data Options {
   file: cli.FileOrDash,  // the test cuts, or - for standard input
+  speed_margin: Span,    // how far the speed may drift each way
+  power_margin: Span,    // how far the power may drift each way
+  speed_step: Span = 1,  // the machine's speeds are multiples of this
+  power_step: Span = 1,  // the machine's powers are multiples of this
 }
 
 Options is cli.Cli { file as "FILE" }
 
+fn Options.request(self) -> Request {
+  Request {
+    margin: Margin { speed: @speed_margin, power: @power_margin },
+    steps: Steps { speed: @speed_step, power: @power_step },
+  }
+}
+
 table Exit    | code: u8 {
-  done        | 0
+  recommended | 0
+  no_setting  | 1
   bad_input   | 2
   lost_output | 3
 }
@@ -38,10 +52,8 @@ fn main() -> u8 {
     }
   }
 
-  settings = survey.merge(log).size.with_noun("setting", "settings")
-  io.write_stdout("{log.size.with_noun("cut", "cuts")} at {settings}\n") catch e {
-    return stop(:lost_output, "{e}")
-  }
+  found = analysis.analyze(log, options.request())
+  io.write_stdout(report.text(found)) catch e { return stop(:lost_output, "{e}") }
 
-  Exit.done.code
+  if found.verdict.recommendation() is none { Exit.no_setting.code } else { Exit.recommended.code }
 }

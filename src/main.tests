@@ -19,16 +19,60 @@ fn refusal(message: Str) -> CommandResult {
   CommandResult { exit_code: 2, stderr: "process-window: {message}\n" }
 }
 
-test "the cuts come from a file or from standard input" with scenarios {
+const margins = "--speed-margin 50 --power-margin 5"
+
+test "the report gives the fastest setting" with scenarios {
   with_tool(() => {
-    expect run_command("cuts.csv") == CommandResult { stdout: "6 cuts at 6 settings\n" }
-    expect run_command("-", input: square) == run_command("cuts.csv")
+    stdout = """
+      6 cuts at 6 settings: 4 clean, 1 burred, 0 burned, 1 unfinished
+
+      Recommended: speed 250, power 30
+        the fastest setting that keeps ±50 speed and ±5 power
+        margin box: speed 200 to 300, power 25 to 35
+        power has room for ±20
+
+      """
+    expect run_command("cuts.csv {margins}") == CommandResult { stdout }
+    expect run_command("- {margins}", input: square) == CommandResult { stdout }
+  })
+}
+
+test "the recommendation is on the machine's steps" with scenarios {
+  with_tool(() => {
+    expect run_command("cuts.csv {margins} --speed-step 100 --power-step 7").stdout
+      .contains("Recommended: speed 200, power 28\n")
+  })
+}
+
+test "a margin that doesn't fit exits with 1" with scenarios {
+  with_tool(() => {
+    ran = run_command("cuts.csv --speed-margin 200 --power-margin 10")
+    expect ran.exit_code == 1
+    expect ran.stdout.contains("No setting on the machine's steps keeps ±200 speed and ±10 power.")
+  })
+}
+
+test "a setting that passed and failed is named, and counts as failed" with scenarios {
+  with_tool(() => {
+    ran = run_command("- {margins}", input: square + "\n100,10,burned\n100,50,burred")
+    expect ran.exit_code == 1
+    expect ran.stdout.contains("speed 100, power 10 passed and failed, so it counts as burned\n")
+    expect ran.stdout.contains("No setting is dependable yet.")
   })
 }
 
 test "a missing or bad log is refused" with scenarios {
   with_tool(() => {
-    expect run_command("x") == refusal("\"x\": no such file or folder")
-    expect run_command("-", input: "speed,power,outcome\n") == refusal("there are no test cuts")
+    expect run_command("x {margins}") == refusal("\"x\": no such file or folder")
+    expect run_command("- {margins}", input: "speed,power,outcome\n")
+      == refusal("there are no test cuts")
+  })
+}
+
+test "a margin or a step has to be a positive whole number" with scenarios {
+  value = each("0", "-1", "2.5", "1000001")
+  with_tool(() => {
+    expect run_command("cuts.csv --speed-margin {value} --power-margin 5").exit_code == 2
+    expect run_command("cuts.csv {margins} --power-step {value}").exit_code == 2
   })
 }

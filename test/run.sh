@@ -2,5 +2,5 @@
 # Tests the output and exit codes of the built program, $PROGRAM. It runs in an empty folder.
 set -eu
 
-printf 'speed,power,outcome\n100,10,clean\n' > cuts.csv
-"$PROGRAM" cuts.csv | grep -q '1 cut'
+printf 'speed,power,outcome\n0,0,clean\n40,0,clean\n0,40,clean\n' > cuts.csv
+"$PROGRAM" cuts.csv --speed-margin 5 --power-margin 5 | grep -q 'speed 25, power 5'

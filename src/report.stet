@@ -1,0 +1,55 @@
+// Puts an analysis into words.
+import ./analysis { Analysis, Verdict }
+import ./cuts { Outcome }
+import ./plane { Margin, Setting }
+import ./recommend { Recommendation }
+
+pub fn text(analysis: Analysis) -> Text {
+  lines = test_lines(analysis) + [""] + verdict_lines(analysis.verdict)
+  lines.join("\n") + "\n"
+}
+
+fn setting_text(setting: Setting) -> Text { "speed {setting.speed}, power {setting.power}" }
+
+fn margin_text(margin: Margin) -> Text { "±{margin.speed} speed and ±{margin.power} power" }
+
+fn test_lines(analysis: Analysis) -> List<Text> {
+  tests = analysis.mesh.tests
+  cuts = analysis.cut_count.with_noun("cut", "cuts")
+  settings = tests.size.with_noun("setting", "settings")
+  counts =
+    Outcome.all.map(outcome => "{tests.count(test => test.outcome == outcome)} {outcome.name}")
+
+  var lines: List<Text> = ["{cuts} at {settings}: {counts.join(", ")}"]
+  for test in tests {
+    if not test.is_erratic { continue }
+    lines.push(
+      "  {setting_text(test.setting)} passed and failed, so it counts as {test.outcome.name}"
+    )
+  }
+
+  lines
+}
+
+fn verdict_lines(verdict: Verdict) -> List<Text> {
+  match verdict {
+    :fastest(chosen) => recommendation_lines(chosen, "the fastest setting that keeps")
+    :no_fit(margin) => ["No setting on the machine's steps keeps {margin_text(margin)}."]
+    :no_region => ["No setting is dependable yet. That takes a triangle of three clean tests."]
+  }
+}
+
+fn recommendation_lines(chosen: Recommendation, reason: Str) -> List<Text> {
+  (low, high) = (chosen.box().low, chosen.box().high)
+  var lines: List<Text> = [
+    "Recommended: {setting_text(chosen.setting)}",
+    "  {reason} {margin_text(chosen.margin)}",
+    "  margin box: speed {low.speed} to {high.speed}, power {low.power} to {high.power}",
+  ]
+
+  if chosen.power_room > chosen.margin.power {
+    lines.push("  power has room for ±{chosen.power_room}")
+  }
+
+  lines
+}
