@@ -6,14 +6,20 @@ import ./recommend { Recommendation }
 import ./region as regions { Region }
 import ./survey
 
-pub data Request { margin: Margin, steps: Steps = Steps {} }
+// With no margin, the request is for the setting with the most room for error.
+pub data Request { margin: Margin?, steps: Steps = Steps {} }
 
-pub type Verdict = fastest(Recommendation) | no_fit(Margin) | no_region
+pub type Verdict =
+  | fastest(Recommendation)
+  | roomiest(Recommendation)
+  | too_wide(requested: Margin, widest: Margin)
+  | no_room
+  | no_region
 
 pub fn Verdict.recommendation(self) -> Recommendation? {
   match self {
-    :fastest(chosen) => chosen
-    :no_fit(_) | :no_region => none
+    :fastest(chosen) | :roomiest(chosen) => chosen
+    :too_wide(_, _) | :no_room | :no_region => none
   }
 }
 
@@ -30,7 +36,20 @@ pub fn analyze(log: [Cut], request: Request) -> Analysis {
 
 fn decide(log: [Cut], mesh: Mesh, region: Region, request: Request) -> Verdict {
   if region.triangles.is_empty() { return :no_region }
-  chosen = recommend.choose(log, mesh, region, request.margin, request.steps)
-    else return :no_fit(request.margin)
-  :fastest(chosen)
+
+  steps = request.steps
+  if request.margin is some(margin) {
+    if recommend.choose(log, mesh, region, margin, steps) is some(chosen) {
+      return :fastest(chosen)
+    }
+
+    widest = recommend.widest_margin(region, margin, steps) else return :no_room
+    return :too_wide(margin, widest)
+  }
+
+  // Room is measured as the same share of the tested range on each axis.
+  scale = mesh.bounds.scale()
+  shape = Margin { speed: scale.speed, power: scale.power }
+  widest = recommend.widest_margin(region, shape, steps) else return :no_room
+  :roomiest(recommend.choose(log, mesh, region, widest, steps) else panic("that margin fits"))
 }

@@ -8,21 +8,23 @@ import ./plane { Margin, Span, Steps }
 import ./report
 
 // Finds a laser's process window from a CSV of test cuts, with columns speed, power and outcome.
+// It recommends the fastest setting that keeps both margins, or with none, the one with most room.
 data Options {
   file: cli.FileOrDash,  // the test cuts, or - for standard input
-  speed_margin: Span,    // how far the speed may drift each way
-  power_margin: Span,    // how far the power may drift each way
+  speed_margin: Span?,   // how far the speed may drift each way
+  power_margin: Span?,   // how far the power may drift each way
   speed_step: Span = 1,  // the machine's speeds are multiples of this
   power_step: Span = 1,  // the machine's powers are multiples of this
-}
+} where (speed_margin is none) == (power_margin is none), "give both margins, or neither"
 
 Options is cli.Cli { file as "FILE" }
 
 fn Options.request(self) -> Request {
-  Request {
-    margin: Margin { speed: @speed_margin, power: @power_margin },
-    steps: Steps { speed: @speed_step, power: @power_step },
-  }
+  Request { margin: @margin(), steps: Steps { speed: @speed_step, power: @power_step } }
+}
+
+fn Options.margin(self) -> Margin? {
+  Margin { speed: try @speed_margin, power: try @power_margin }
 }
 
 table Exit    | code: u8 {

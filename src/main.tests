@@ -49,6 +49,31 @@ test "a margin that doesn't fit exits with 1" with scenarios {
     ran = run_command("cuts.csv --speed-margin 200 --power-margin 10")
     expect ran.exit_code == 1
     expect ran.stdout.contains("No setting on the machine's steps keeps ±200 speed and ±10 power.")
+    expect ran.stdout.contains("the most that fits is ±100 speed and ±5 power\n")
+  })
+}
+
+test "with no margins, the setting with the most room is recommended" with scenarios {
+  with_tool(() => {
+    ran = run_command("cuts.csv")
+    expect ran.exit_code == 0
+    expect ran.stdout.contains("Recommended: speed 200, power 30\n")
+    expect ran.stdout.contains("the most room: ±100 speed and ±10 power\n")
+  })
+}
+
+test "steps that miss the region leave no setting" with scenarios {
+  with_tool(() => {
+    ran = run_command("cuts.csv --speed-step 300 {each("", margins)}")
+    expect ran.exit_code == 1
+    expect ran.stdout.contains("No setting on the machine's steps has a margin on both axes.")
+  })
+}
+
+test "one margin without the other is refused" with scenarios {
+  with_tool(() => {
+    expect run_command("cuts.csv --speed-margin 5")
+      == refusal("give both margins, or neither (see --help)")
   })
 }
 

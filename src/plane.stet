@@ -55,6 +55,8 @@ pub fn Scale.circle_side(self, a: Setting, b: Setting, c: Setting, d: Setting) -
 // How far a setting may drift each way. A margin of 0 would make a box with no inside.
 pub data Margin { speed: Span, power: Span }
 
+pub fn Margin.longer(self) -> Span { max(@speed, @power) }
+
 // The machine can be set to any multiple of these.
 pub data Steps { speed: Span = 1, power: Span = 1 }
 

@@ -69,6 +69,23 @@ fn fastest_with_most_room(
   (setting, room)
 }
 
+// Returns the widest margin that some setting keeps, among those no larger than `shape` and in its
+// proportions, rounded up to whole numbers.
+pub fn widest_margin(region: Region, shape: Margin, steps: Steps) -> Margin? {
+  if region.fastest(shrunk(shape, 1), steps) is none { return none }
+  size =
+    last_where(1, shape.longer(), tried => region.fastest(shrunk(shape, tried), steps) is not none)
+  shrunk(shape, size)
+}
+
+// Scales a margin so that its longer side has this size.
+fn shrunk(shape: Margin, size: Span) -> Margin {
+  Margin {
+    speed: (shape.speed * size).ceil_div(shape.longer()),
+    power: (shape.power * size).ceil_div(shape.longer()),
+  }
+}
+
 // Bisects for the last number that passes a test. `low` passes, and none passes after one fails.
 fn last_where(low: Span, high: Span, passes: fn(Span) -> Bool) -> Span {
   var good = low, bad: Int = high + 1

@@ -45,3 +45,16 @@ test "any log and margin pass the safety check" (
 ) {
   _ = chosen_for([first] + rest, margin, steps)
 }
+
+test "the widest margin fits, and the next size up doesn't" (seed: u16) {
+  mesh = meshes.triangulate(survey.merge(random_log(seed)))
+  steps = Steps { speed: 2, power: 1 }
+  widest = widest_margin(regions.dependable(mesh), Margin { speed: 12, power: 24 }, steps)
+  if widest is some(margin) {
+    expect margin.speed == (margin.power + 1) / 2
+    expect model.fastest(mesh, margin, steps) is not none
+  }
+
+  next = (widest?.power else 0) + 1
+  expect model.fastest(mesh, Margin { speed: (next + 1) / 2, power: next }, steps) is none
+}

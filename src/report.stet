@@ -34,7 +34,12 @@ fn test_lines(analysis: Analysis) -> List<Text> {
 fn verdict_lines(verdict: Verdict) -> List<Text> {
   match verdict {
     :fastest(chosen) => recommendation_lines(chosen, "the fastest setting that keeps")
-    :no_fit(margin) => ["No setting on the machine's steps keeps {margin_text(margin)}."]
+    :roomiest(chosen) => recommendation_lines(chosen, "the setting with the most room:")
+    :too_wide(requested, widest) => [
+      "No setting on the machine's steps keeps {margin_text(requested)}.",
+      "  in those proportions, the most that fits is {margin_text(widest)}",
+    ]
+    :no_room => ["No setting on the machine's steps has a margin on both axes."]
     :no_region => ["No setting is dependable yet. That takes a triangle of three clean tests."]
   }
 }
