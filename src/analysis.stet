@@ -4,10 +4,11 @@ import ./mesh as meshes { Mesh }
 import ./plane { Margin, Steps }
 import ./recommend { Recommendation }
 import ./region as regions { Region }
+import ./suggest { Suggestion }
 import ./survey
 
 // With no margin, the request is for the setting with the most room for error.
-pub data Request { margin: Margin?, steps: Steps = Steps {} }
+pub data Request { margin: Margin?, steps: Steps = Steps {}, suggestions: Size = 5 }
 
 pub type Verdict =
   | fastest(Recommendation)
@@ -23,15 +24,27 @@ pub fn Verdict.recommendation(self) -> Recommendation? {
   }
 }
 
-pub data Analysis { cut_count: Size, mesh: Mesh, region: Region, verdict: Verdict }
+pub data Analysis {
+  cut_count: Size,
+  mesh: Mesh,
+  region: Region,
+  verdict: Verdict,
+  suggestions: List<Suggestion>,
+}
 
 pub fn analyze(log: [Cut], request: Request) -> Analysis {
   require log.size > 0
 
+  // No suggestion repeats a row of the log.
+  claim every next in result.suggestions {
+    every cut in log { cut.setting != next.setting }
+  }
+
   mesh = meshes.triangulate(survey.merge(log))
   region = regions.dependable(mesh)
   verdict = decide(log, mesh, region, request)
-  Analysis { cut_count: log.size, mesh, region, verdict }
+  suggestions = suggest.further_tests(mesh, request.steps, request.suggestions)
+  Analysis { cut_count: log.size, mesh, region, verdict, suggestions }
 }
 
 fn decide(log: [Cut], mesh: Mesh, region: Region, request: Request) -> Verdict {

@@ -15,12 +15,14 @@ data Options {
   power_margin: Span?,   // how far the power may drift each way
   speed_step: Span = 1,  // the machine's speeds are multiples of this
   power_step: Span = 1,  // the machine's powers are multiples of this
+  suggest: Size = 5,     // how many further tests to suggest, at most
 } where (speed_margin is none) == (power_margin is none), "give both margins, or neither"
 
 Options is cli.Cli { file as "FILE" }
 
 fn Options.request(self) -> Request {
-  Request { margin: @margin(), steps: Steps { speed: @speed_step, power: @power_step } }
+  steps = Steps { speed: @speed_step, power: @power_step }
+  Request { margin: @margin(), steps, suggestions: @suggest }
 }
 
 fn Options.margin(self) -> Margin? {

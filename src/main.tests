@@ -31,6 +31,12 @@ test "the report gives the fastest setting" with scenarios {
         margin box: speed 200 to 300, power 25 to 35
         power has room for ±20
 
+      Test next:
+        1. speed 400, power 30 (between clean and unfinished)
+        2. speed 400, power 10 (between clean and unfinished)
+        3. speed 400, power 50 (between clean and burred)
+        4. speed 500, power 30 (between burred and unfinished)
+
       """
     expect run_command("cuts.csv {margins}") == CommandResult { stdout }
     expect run_command("- {margins}", input: square) == CommandResult { stdout }
@@ -41,6 +47,20 @@ test "the recommendation is on the machine's steps" with scenarios {
   with_tool(() => {
     expect run_command("cuts.csv {margins} --speed-step 100 --power-step 7").stdout
       .contains("Recommended: speed 200, power 28\n")
+  })
+}
+
+test "the number of suggestions can be chosen" with scenarios {
+  with_tool(() => {
+    expect run_command("cuts.csv --suggest 2").stdout.count("between") == 2
+    expect not run_command("cuts.csv --suggest 0").stdout.contains("Test next")
+  })
+}
+
+test "a log with one outcome calls for a wider range" with scenarios {
+  with_tool(() => {
+    expect run_command("-", input: "speed,power,outcome\n5,5,burned").stdout
+      .contains("Every test is burned, so test a wider range to find the boundary.\n")
   })
 }
 

@@ -17,6 +17,7 @@ pub data Mesh {
 // have to be distinct and sorted, as `survey.merge` leaves them.
 pub fn triangulate(tests: [Test]) -> Mesh {
   require tests.size > 0
+  claim result.tests == tests
 
   bounds = Rect.around(tests.map(test => test.setting))
   var draft = sweep(tests)

@@ -5,8 +5,8 @@ import ./plane { Margin, Setting }
 import ./recommend { Recommendation }
 
 pub fn text(analysis: Analysis) -> Text {
-  lines = test_lines(analysis) + [""] + verdict_lines(analysis.verdict)
-  lines.join("\n") + "\n"
+  paragraphs = [test_lines(analysis), verdict_lines(analysis.verdict), next_lines(analysis)]
+  paragraphs.filter(lines => not lines.is_empty()).map(lines => lines.join("\n") + "\n").join("\n")
 }
 
 fn setting_text(setting: Setting) -> Text { "speed {setting.speed}, power {setting.power}" }
@@ -54,6 +54,22 @@ fn recommendation_lines(chosen: Recommendation, reason: Str) -> List<Text> {
 
   if chosen.power_room > chosen.margin.power {
     lines.push("  power has room for ±{chosen.power_room}")
+  }
+
+  lines
+}
+
+fn next_lines(analysis: Analysis) -> List<Text> {
+  outcome = analysis.mesh.tests[0].outcome
+  if analysis.mesh.tests.all(test => test.outcome == outcome) {
+    return ["Every test is {outcome.name}, so test a wider range to find the boundary."]
+  }
+
+  if analysis.suggestions.is_empty() { return [] }
+  var lines: List<Text> = ["Test next:"]
+  for index, next in analysis.suggestions {
+    (a, b) = next.between
+    lines.push("  {index + 1}. {setting_text(next.setting)} (between {a.name} and {b.name})")
   }
 
   lines

@@ -1,0 +1,101 @@
+// Suggests further tests where the boundary between outcomes is least certain.
+import ./cuts { Outcome }
+import ./mesh { Mesh }
+import ./plane { Level, Rect, Scale, Setting, Span, Steps }
+import ./survey { Test }
+
+// A setting to try, and the outcomes of the two tests that it lies between. Clean comes first.
+pub data Suggestion { setting: Setting, between: (Outcome, Outcome) }
+
+// `gap` is the squared distance to the nearest test or earlier suggestion. It starts as an upper
+// bound, and is only measured when the candidate comes to the front.
+type Candidate { suggestion: Suggestion, gap: i128 }
+
+// The edge of the clean region comes first. A boundary between two failures is still worth a test
+// after that, since a clean strip may hide there. A tie goes to the faster setting.
+fn Candidate.priority(self) -> (Bool, i128, Int, Int) {
+  Suggestion { setting, between } = @suggestion
+  (between.0 == :clean, @gap, setting.speed, -setting.power)
+}
+
+// A boundary crosses each edge whose ends differ, and it's least certain where it's farthest from
+// any test. Returns up to `count` such places, the least certain first.
+pub fn further_tests(mesh: Mesh, steps: Steps, count: Size) -> List<Suggestion> {
+  claim result.size <= count
+  claim every next in result {
+    next.setting.speed % steps.speed == 0 and next.setting.power % steps.power == 0
+  }
+
+  claim every next in result {
+    every test in mesh.tests { test.setting != next.setting }
+  }
+
+  claim every i, next in result {
+    every earlier in result[..i] { earlier.setting != next.setting }
+  }
+
+  scale = mesh.bounds.scale()
+  var waiting = candidates(mesh, steps), chosen = List<Suggestion>()
+  var taken = mesh.tests.map(test => test.setting)
+  while chosen.size < count and waiting.find_max_by(each => each.priority()) is some(front) {
+    Candidate { suggestion, gap } = waiting.swap_remove(front)
+    if taken.has(suggestion.setting) { continue }
+
+    measured = gap_around(suggestion.setting, taken, scale)
+    if measured < gap {
+      waiting.push(Candidate { suggestion, gap: measured })
+    } else {
+      chosen.push(suggestion)
+      taken.push(suggestion.setting)
+    }
+  }
+
+  chosen
+}
+
+fn gap_around(setting: Setting, others: [Setting], scale: Scale) -> i128 {
+  others.map(other => scale.distance_squared(setting, other)).min() else panic("there's a test")
+}
+
+// The settings on the machine's steps around the middle of each edge whose ends differ.
+fn candidates(mesh: Mesh, steps: Steps) -> List<Candidate> {
+  claim every each in result { steps.allow(each.suggestion.setting) }
+
+  var found = List<Candidate>()
+  for (a, b) in mesh.edges {
+    if a.outcome == b.outcome { continue }
+    for speed in near_middle(a.setting.speed, b.setting.speed, steps.speed) {
+      for power in near_middle(a.setting.power, b.setting.power, steps.power) {
+        if candidate(Setting { speed, power }, a, b, mesh.bounds) is some(each) { found.push(each) }
+      }
+    }
+  }
+
+  found
+}
+
+// The multiples of the step on each side of the middle, or just the middle if it is one.
+fn near_middle(a: Level, b: Level, step: Span) -> List<Level> {
+  claim every level in result { level % step == 0 }
+
+  below = (a + b) / (2 * step) * step
+  if 2 * below < a + b and Level.of(below + step) is some(above) { [below, above] } else { [below] }
+}
+
+// A coarse step can round a setting past what the machine is known to manage, or so far from the
+// edge that it says nothing about it. Neither is a candidate.
+fn candidate(setting: Setting, a: Test, b: Test, bounds: Rect) -> Candidate? {
+  scale = bounds.scale()
+  to_a = scale.distance_squared(setting, a.setting)
+  to_b = scale.distance_squared(setting, b.setting)
+  is_between = max(to_a, to_b) < scale.distance_squared(a.setting, b.setting)
+  if not is_between or not bounds.has(setting) { return none }
+
+  between = if Int(a.outcome) < Int(b.outcome) {
+    (a.outcome, b.outcome)
+  } else {
+    (b.outcome, a.outcome)
+  }
+
+  Candidate { suggestion: Suggestion { setting, between }, gap: min(to_a, to_b) }
+}
