@@ -2,23 +2,28 @@
 import cli
 import io
 import system
-import ./analysis { Request }
+import ./analysis { Analysis, Request }
 import ./cuts { BadLog, Cut }
 import ./plane { Margin, Span, Steps }
+import ./plot { Labels }
 import ./report
 
 // Finds a laser's process window from a CSV of test cuts, with columns speed, power and outcome.
 // It recommends the fastest setting that keeps both margins, or with none, the one with most room.
 data Options {
   file: cli.FileOrDash,  // the test cuts, or - for standard input
-  speed_margin: Span?,   // how far the speed may drift each way
-  power_margin: Span?,   // how far the power may drift each way
+  out: cli.File?,  // save the SVG here; without this it's printed, and the report goes to stderr
+  speed_margin: Span?,  // how far the speed may drift each way
+  power_margin: Span?,  // how far the power may drift each way
   speed_step: Span = 1,  // the machine's speeds are multiples of this
   power_step: Span = 1,  // the machine's powers are multiples of this
-  suggest: Size = 5,     // how many further tests to suggest, at most
+  suggest: Size = 5,  // how many further tests to suggest, at most
+  title: Text = "Process window",  // the plot's title
+  speed_label: Text = "Speed",  // the name of the speed axis, with its unit if you like
+  power_label: Text = "Power",  // the name of the power axis
 } where (speed_margin is none) == (power_margin is none), "give both margins, or neither"
 
-Options is cli.Cli { file as "FILE" }
+Options is cli.Cli { file as "FILE", out as "-o --out" }
 
 fn Options.request(self) -> Request {
   steps = Steps { speed: @speed_step, power: @power_step }
@@ -29,6 +34,14 @@ fn Options.margin(self) -> Margin? {
   Margin { speed: try @speed_margin, power: try @power_margin }
 }
 
+fn Options.labels(self) -> Labels {
+  Labels { title: @title, speed: @speed_label, power: @power_label }
+}
+
+fn Options.would_overwrite_log(self) -> Bool {
+  @file.path() is some(log) and @out is some(out) and io.is_same_file(log, out.path())
+}
+
 table Exit    | code: u8 {
   recommended | 0
   no_setting  | 1
@@ -36,11 +49,20 @@ table Exit    | code: u8 {
   lost_output | 3
 }
 
-fn read_cuts(file: cli.FileOrDash) -> List<Cut> {
-  bytes = io.reader_or_stdin(file.path()).read_all()
+fn read_cuts(options: Options) -> List<Cut> {
+  bytes = io.reader_or_stdin(options.file.path()).read_all()
+  if options.would_overwrite_log() { fail BadLog { message: "--out is the log of test cuts" } }
 
   // An older spreadsheet's notes may not be UTF-8, but the columns that matter are ASCII.
   cuts.parse(bytes.utf8_lossy())
+}
+
+fn write_results(found: Analysis, options: Options) {
+  picture = plot.svg(found, options.labels())
+  io.save_or_print(options.out?.path(), add => add(picture))
+
+  words = report.text(found)
+  if options.out is none { io.print_error(words.trim_end()) } else { io.write_stdout(words) }
 }
 
 fn stop(exit: Exit, message: Str) -> u8 {
@@ -49,7 +71,7 @@ fn stop(exit: Exit, message: Str) -> u8 {
 
 fn main() -> u8 {
   options = cli.read<Options>("process-window") catch e { return cli.report(e) }
-  log = read_cuts(options.file) catch e {
+  log = read_cuts(options) catch e {
     return match e {
       BadLog(bad) => stop(:bad_input, bad.message)
       io.Error(reason) => stop(:bad_input, "{reason}")
@@ -57,7 +79,7 @@ fn main() -> u8 {
   }
 
   found = analysis.analyze(log, options.request())
-  io.write_stdout(report.text(found)) catch e { return stop(:lost_output, "{e}") }
+  write_results(found, options) catch e { return stop(:lost_output, "{e}") }
 
   if found.verdict.recommendation() is none { Exit.no_setting.code } else { Exit.recommended.code }
 }

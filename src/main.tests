@@ -1,5 +1,5 @@
 // These tests run the real main on a simulated machine.
-import server/scenarios { CommandResult, run_command }
+import server/scenarios { CommandResult, read_file, run_command }
 
 const square = """
   speed,power,outcome
@@ -13,6 +13,10 @@ const square = """
 
 fn with_tool(scene: fn()) {
   scenarios.run(main, autostart: false, files: [("cuts.csv", square)], scene)
+}
+
+fn run_saving(arguments: Str, input: Str = "") -> CommandResult {
+  run_command("{arguments} -o plot.svg", input: input)
 }
 
 fn refusal(message: Str) -> CommandResult {
@@ -38,35 +42,35 @@ test "the report gives the fastest setting" with scenarios {
         4. speed 500, power 30 (between burred and unfinished)
 
       """
-    expect run_command("cuts.csv {margins}") == CommandResult { stdout }
-    expect run_command("- {margins}", input: square) == CommandResult { stdout }
+    expect run_saving("cuts.csv {margins}") == CommandResult { stdout }
+    expect run_saving("- {margins}", input: square) == CommandResult { stdout }
   })
 }
 
 test "the recommendation is on the machine's steps" with scenarios {
   with_tool(() => {
-    expect run_command("cuts.csv {margins} --speed-step 100 --power-step 7").stdout
+    expect run_saving("cuts.csv {margins} --speed-step 100 --power-step 7").stdout
       .contains("Recommended: speed 200, power 28\n")
   })
 }
 
 test "the number of suggestions can be chosen" with scenarios {
   with_tool(() => {
-    expect run_command("cuts.csv --suggest 2").stdout.count("between") == 2
-    expect not run_command("cuts.csv --suggest 0").stdout.contains("Test next")
+    expect run_saving("cuts.csv --suggest 2").stdout.count("between") == 2
+    expect not run_saving("cuts.csv --suggest 0").stdout.contains("Test next")
   })
 }
 
 test "a log with one outcome calls for a wider range" with scenarios {
   with_tool(() => {
-    expect run_command("-", input: "speed,power,outcome\n5,5,burned").stdout
+    expect run_saving("-", input: "speed,power,outcome\n5,5,burned").stdout
       .contains("Every test is burned, so test a wider range to find the boundary.\n")
   })
 }
 
 test "a margin that doesn't fit exits with 1" with scenarios {
   with_tool(() => {
-    ran = run_command("cuts.csv --speed-margin 200 --power-margin 10")
+    ran = run_saving("cuts.csv --speed-margin 200 --power-margin 10")
     expect ran.exit_code == 1
     expect ran.stdout.contains("No setting on the machine's steps keeps ±200 speed and ±10 power.")
     expect ran.stdout.contains("the most that fits is ±100 speed and ±5 power\n")
@@ -75,7 +79,7 @@ test "a margin that doesn't fit exits with 1" with scenarios {
 
 test "with no margins, the setting with the most room is recommended" with scenarios {
   with_tool(() => {
-    ran = run_command("cuts.csv")
+    ran = run_saving("cuts.csv")
     expect ran.exit_code == 0
     expect ran.stdout.contains("Recommended: speed 200, power 30\n")
     expect ran.stdout.contains("the most room: ±100 speed and ±10 power\n")
@@ -84,7 +88,7 @@ test "with no margins, the setting with the most room is recommended" with scena
 
 test "steps that miss the region leave no setting" with scenarios {
   with_tool(() => {
-    ran = run_command("cuts.csv --speed-step 300 {each("", margins)}")
+    ran = run_saving("cuts.csv --speed-step 300 {each("", margins)}")
     expect ran.exit_code == 1
     expect ran.stdout.contains("No setting on the machine's steps has a margin on both axes.")
   })
@@ -92,14 +96,14 @@ test "steps that miss the region leave no setting" with scenarios {
 
 test "one margin without the other is refused" with scenarios {
   with_tool(() => {
-    expect run_command("cuts.csv --speed-margin 5")
+    expect run_saving("cuts.csv --speed-margin 5")
       == refusal("give both margins, or neither (see --help)")
   })
 }
 
 test "a setting that passed and failed is named, and counts as failed" with scenarios {
   with_tool(() => {
-    ran = run_command("- {margins}", input: square + "\n100,10,burned\n100,50,burred")
+    ran = run_saving("- {margins}", input: square + "\n100,10,burned\n100,50,burred")
     expect ran.exit_code == 1
     expect ran.stdout.contains("speed 100, power 10 passed and failed, so it counts as burned\n")
     expect ran.stdout.contains("No setting is dependable yet.")
@@ -108,8 +112,8 @@ test "a setting that passed and failed is named, and counts as failed" with scen
 
 test "a missing or bad log is refused" with scenarios {
   with_tool(() => {
-    expect run_command("x {margins}") == refusal("\"x\": no such file or folder")
-    expect run_command("- {margins}", input: "speed,power,outcome\n")
+    expect run_saving("x {margins}") == refusal("\"x\": no such file or folder")
+    expect run_saving("- {margins}", input: "speed,power,outcome\n")
       == refusal("there are no test cuts")
   })
 }
@@ -117,7 +121,36 @@ test "a missing or bad log is refused" with scenarios {
 test "a margin or a step has to be a positive whole number" with scenarios {
   value = each("0", "-1", "2.5", "1000001")
   with_tool(() => {
-    expect run_command("cuts.csv --speed-margin {value} --power-margin 5").exit_code == 2
-    expect run_command("cuts.csv {margins} --power-step {value}").exit_code == 2
+    expect run_saving("cuts.csv --speed-margin {value} --power-margin 5").exit_code == 2
+    expect run_saving("cuts.csv {margins} --power-step {value}").exit_code == 2
+  })
+}
+
+test "without --out, the plot is printed and the report goes to standard error" with scenarios {
+  with_tool(() => {
+    stderr = run_saving("cuts.csv --title Brass").stdout
+    stdout = read_file("plot.svg") else panic("the plot is saved")
+    expect stdout.starts_with("<svg") and stdout.contains(">Brass<")
+    expect run_command("cuts.csv --title Brass") == CommandResult { stdout, stderr }
+  })
+}
+
+test "the plot is saved even if no setting is recommended" with scenarios {
+  with_tool(() => {
+    expect run_saving("cuts.csv --speed-margin 999 --power-margin 1").exit_code == 1
+    expect read_file("plot.svg") is not none
+  })
+}
+
+test "the plot never replaces the log" with scenarios {
+  with_tool(() => {
+    expect run_command("cuts.csv -o ./cuts.csv") == refusal("--out is the log of test cuts")
+    expect read_file("cuts.csv") == square
+  })
+}
+
+test "a plot that can't be saved exits with 3" with scenarios {
+  with_tool(() => {
+    expect run_command("cuts.csv -o missing/plot.svg").exit_code == 3
   })
 }

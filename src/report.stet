@@ -9,7 +9,7 @@ pub fn text(analysis: Analysis) -> Text {
   paragraphs.filter(lines => not lines.is_empty()).map(lines => lines.join("\n") + "\n").join("\n")
 }
 
-fn setting_text(setting: Setting) -> Text { "speed {setting.speed}, power {setting.power}" }
+pub fn setting_text(setting: Setting) -> Text { "speed {setting.speed}, power {setting.power}" }
 
 fn margin_text(margin: Margin) -> Text { "±{margin.speed} speed and ±{margin.power} power" }
 
