@@ -4,14 +4,20 @@ import ./analysis { Analysis }
 import ./cuts { Outcome }
 import ./frame as frames { Frame, Pixel }
 import ./mesh { Mesh }
+import ./recommend { Recommendation }
+import ./region { Region }
 import ./report
 import ./shading
+import ./suggest { Suggestion }
 import ./survey { Test }
 
 pub data Labels { title: Text, speed: Text, power: Text }
 
-const width = 980
+const width = 1000
 const height = 690
+const dependable_tint = "#9bd8b3"
+const dependable_ink = "#0d5c39"
+const suggestion_ink = "#6b2fa0"
 
 // Each outcome has its own shape too, for readers who can't tell the colors apart.
 data Style { ink: Str, tint: Str, shape: Str }
@@ -25,15 +31,29 @@ table style(outcome: Outcome) -> Style {
 
 pub fn svg(analysis: Analysis, labels: Labels) -> Text {
   frame = Frame.around(analysis.mesh.bounds)
+  chosen = analysis.verdict.recommendation()
+  box: Html = if chosen is some(found) { margin_box(found, frame) } else { "" }
+  pointer: Html = if chosen is some(found) {
+    placed(frame.place(found.setting), star())
+  } else {
+    ""
+  }
+
   picture: Html = """
     <svg xmlns="http://www.w3.org/2000/svg" width="{width}" height="{height}" viewBox="0 0 {width} {height}" font-family="Helvetica, Arial, sans-serif" font-size="13" fill="#222">
     <title>{labels.title}</title>
     <rect width="{width}" height="{height}" fill="#fff"/>
     <text x="{frames.left}" y="40" font-size="22" font-weight="bold">{labels.title}</text>
+    <text x="{frames.left}" y="65" font-size="15">{report.headline(analysis.verdict)}</text>
     {frame.draw(labels.speed, labels.power)}
     {shades(analysis.mesh, frame)}
+    {dependable_region(analysis.region, frame)}
     {edges(analysis.mesh, frame)}
+    {box}
     {test_marks(analysis.mesh.tests, frame)}
+    {suggestion_marks(analysis.suggestions, frame)}
+    {pointer}
+    {legend(analysis)}
     </svg>
 
     """
@@ -55,6 +75,25 @@ fn shades(mesh: Mesh, frame: Frame) -> List<Html> {
   }
 
   layers
+}
+
+fn dependable_region(region: Region, frame: Frame) -> Html {
+  if region.triangles.is_empty() { return "" }
+  inside = region.triangles.map(corners => path(corners.map(corner => frame.place(corner))) + "Z")
+  outline = region.outline.map(ends => path(ends.map(end => frame.place(end))))
+  """
+    <path d="{inside.join("")}" fill="{dependable_tint}"/>
+    <path id="dependable" d="{outline.join("")}" fill="none" stroke="{dependable_ink}" stroke-width="2.5" stroke-linecap="round"/>
+    """
+}
+
+fn margin_box(chosen: Recommendation, frame: Frame) -> Html {
+  outline = path(chosen.box().corners().map(corner => frame.place(corner)))
+  "<g id='margin-box'>{dashed_box(outline)}</g>"
+}
+
+fn dashed_box(outline: Str) -> Html {
+  "<path d='{outline}Z' fill='#5fbd8a' stroke='#111' stroke-width='1.5' stroke-dasharray='5 3'/>"
 }
 
 fn edges(mesh: Mesh, frame: Frame) -> Html {
@@ -85,4 +124,80 @@ fn mark(outcome: Outcome) -> Html {
 
 fn erratic_ring() -> Html {
   "<circle r='10.5' fill='none' stroke='{style(:clean).ink}' stroke-width='2'/>"
+}
+
+fn suggestion_marks(suggestions: [Suggestion], frame: Frame) -> List<Html> {
+  var marks = List<Html>()
+  for index, next in suggestions {
+    marks.push(placed(frame.place(next.setting), badge(index + 1)))
+  }
+
+  marks
+}
+
+fn placed(place: Pixel, symbol: Html) -> Html {
+  "<g transform='translate({place.text()})'>{symbol}</g>\n"
+}
+
+fn star() -> Html {
+  "<path d='M0-11L2.9-4L10.5-3.4L4.7 1.5L6.5 8.9L0 4.9L-6.5 8.9L-4.7 1.5L-10.5-3.4L-2.9-4Z' fill='#111' stroke='#fff'/>"
+}
+
+fn badge(number: Int) -> Html {
+  """
+    <circle r="10" fill="#fff" stroke="{suggestion_ink}" stroke-width="2"/><text y="4" font-size="12" font-weight="bold" text-anchor="middle" fill="{suggestion_ink}">{number}</text>
+    """
+}
+
+// A row of the legend. Only a heading has no symbol.
+data Entry { symbol: Html?, text: Text }
+
+// The legend has room for this many suggestions. The plot and the report have them all.
+const max_listed = 8
+
+fn legend_entries(analysis: Analysis) -> List<Entry> {
+  var entries: List<Entry> = [Entry { symbol: none, text: "Test cuts" }]
+  for outcome in Outcome.all {
+    swatch: Html = "<path d='M-14-10H14V10H-14Z' fill='{style(outcome).tint}'/>{mark(outcome)}"
+    entries.push(Entry { symbol: swatch, text: outcome.name })
+  }
+
+  if analysis.mesh.tests.any(test => test.is_erratic) {
+    entries.push(Entry { symbol: erratic_ring(), text: "passed and failed" })
+  }
+
+  if not analysis.region.triangles.is_empty() {
+    swatch: Html = "<path d='M-13-9H13V9H-13Z' fill='{dependable_tint}' stroke='{dependable_ink}' stroke-width='2'/>"
+    entries.push(Entry { symbol: none, text: "Process window" })
+    entries.push(Entry { symbol: swatch, text: "dependable region" })
+  }
+
+  if analysis.verdict.recommendation() is not none {
+    entries.push(Entry { symbol: star(), text: "recommended setting" })
+    entries.push(Entry { symbol: dashed_box("M-13-9H13V9H-13"), text: "its margin box" })
+  }
+
+  if not analysis.suggestions.is_empty() { entries.push(Entry { symbol: none, text: "Test next" }) }
+  for index, next in analysis.suggestions.first_items(max_listed) {
+    entries.push(Entry { symbol: badge(index + 1), text: report.setting_text(next.setting) })
+  }
+
+  entries
+}
+
+fn legend(analysis: Analysis) -> List<Html> {
+  var rows = List<Html>(), y = frames.top - 6
+  for entry in legend_entries(analysis) {
+    row: Html = if entry.symbol is some(symbol) {
+      "{symbol}<text x='24' y='4'>{entry.text}</text>"
+    } else {
+      y += 14
+      "<text x='-14' y='4' font-weight='bold'>{entry.text}</text>"
+    }
+
+    rows.push(placed(Pixel { x: F64(frames.right + 42), y: F64(y) }, row))
+    y += 26
+  }
+
+  rows
 }

@@ -1,5 +1,6 @@
 import ./analysis as analyses { Request }
 import ./cuts { Cut }
+import ./plane { Margin }
 import ./samples { cut_at, grid }
 
 const labels = Labels { title: "Steel", speed: "Speed", power: "Power" }
@@ -16,6 +17,25 @@ test "each setting has one mark, and each outcome that occurs has a region" {
       .filter(outcome => picture.contains("region {outcome.name}"))
       .map(outcome => outcome.name)
     == ["clean", "burned", "unfinished"]
+}
+
+test "the star, its box and the numbers are drawn at their settings" {
+  // Speeds 0, 5, 10 and 15 are at x = 113.1, 258.5, 404 and 549.5. Power 5 is at y = 354.
+  picture =
+    plot_of(grid(["ccu", "ccu"]), Request { margin: Margin { speed: 5, power: 5 }, suggestions: 1 })
+  expect picture.contains("Recommended: speed 5, power 5, with a margin of ±5 speed and ±5 power")
+  expect picture.contains("translate(258.5 354.0)'>{star().text()}")
+  expect picture.contains(
+    "'margin-box'><path d='M113.1 599.5L404.0 599.5L404.0 108.5L113.1 108.5Z'"
+  )
+  expect picture.contains("translate(549.5 354.0)'>{badge(1).text()}")
+  expect picture.contains(`id="dependable"`) and picture.contains(">speed 15, power 5<")
+}
+
+test "with no recommendation there's no star or box" {
+  picture = plot_of(grid(["ccu", "ccu"]), Request { margin: Margin { speed: 6, power: 5 } })
+  expect picture.contains("keeps ±6 speed and ±5 power.")
+  expect not picture.contains(star().text()) and not picture.contains("margin-box")
 }
 
 test "labels can't break the picture" {

@@ -31,16 +31,27 @@ fn test_lines(analysis: Analysis) -> List<Text> {
   lines
 }
 
+// The verdict in one line, for the top of the plot.
+pub fn headline(verdict: Verdict) -> Text {
+  match verdict {
+    :fastest(chosen) | :roomiest(chosen) => {
+      "Recommended: {setting_text(chosen.setting)}, with a margin of {margin_text(chosen.margin)}"
+    }
+    :too_wide(requested, _) => "No setting on the machine's steps keeps {margin_text(requested)}."
+    :no_room => "No setting on the machine's steps has a margin on both axes."
+    :no_region => "No setting is dependable yet. That takes a triangle of three clean tests."
+  }
+}
+
 fn verdict_lines(verdict: Verdict) -> List<Text> {
   match verdict {
     :fastest(chosen) => recommendation_lines(chosen, "the fastest setting that keeps")
     :roomiest(chosen) => recommendation_lines(chosen, "the setting with the most room:")
-    :too_wide(requested, widest) => [
-      "No setting on the machine's steps keeps {margin_text(requested)}.",
+    :too_wide(_, widest) => [
+      headline(verdict),
       "  in those proportions, the most that fits is {margin_text(widest)}",
     ]
-    :no_room => ["No setting on the machine's steps has a margin on both axes."]
-    :no_region => ["No setting is dependable yet. That takes a triangle of three clean tests."]
+    :no_room | :no_region => [headline(verdict)]
   }
 }
 
