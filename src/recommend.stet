@@ -62,10 +62,11 @@ fn fastest_with_most_room(
 ) -> (Setting, Span)? {
   top_speed = (try region.fastest(margin, steps)).speed
   room = last_where(margin.power, power_span, power => {
-    region.fastest(Margin { ..margin, power }, steps)?.speed == top_speed
+    region.fit_at_speed(top_speed, Margin { ..margin, power }, steps) is not none
   })
 
-  setting = region.fastest(Margin { ..margin, power: room }, steps) else panic("that margin fits")
+  setting = region.fit_at_speed(top_speed, Margin { ..margin, power: room }, steps)
+    else panic("that margin fits")
   (setting, room)
 }
 

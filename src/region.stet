@@ -1,6 +1,6 @@
 // The dependable region, and the search for the fastest margin box that fits in it.
 import ./mesh { Mesh }
-import ./plane { Margin, Rect, Setting, Steps }
+import ./plane { Level, Margin, Rect, Setting, Steps }
 
 // The triangles whose three corners are clean, and the sides that only one of them has. Failure may
 // begin anywhere between a clean test and a failed one, so no other triangle is trusted.
@@ -26,8 +26,19 @@ pub fn dependable(mesh: Mesh) -> Region {
 // Returns the fastest setting on the machine's steps whose margin box lies in the region. Among
 // equally fast ones, it's the one with the lowest power.
 pub fn Region.fastest(self, margin: Margin, steps: Steps) -> Setting? {
+  @search(try @candidates(margin, steps), margin, steps)
+}
+
+// The same, among the settings with one speed, which has to be on the machine's steps.
+pub fn Region.fit_at_speed(self, speed: Level, margin: Margin, steps: Steps) -> Setting? {
+  Rect { low, high } = try @candidates(margin, steps)
+  if not (low.speed <= speed <= high.speed) { return none }
+  @search(Rect { low: Setting { ..low, speed }, high: Setting { ..high, speed } }, margin, steps)
+}
+
+fn Region.search(self, settings: Rect, margin: Margin, steps: Steps) -> Setting? {
   var queue = Heap<Block>()
-  queue.push(@block(try @candidates(margin, steps), margin), is_more_promising)
+  queue.push(@block(settings, margin), is_more_promising)
 
   // There can be 10^12 settings, so they're judged a block at a time, and a block is only split if
   // the outline passes near it.
@@ -62,13 +73,17 @@ fn on_steps(low: Int, high: Int, step: Int) -> (Int, Int)? {
   if first <= last { (first, last) } else { none }
 }
 
-// Some settings, and the parts of the region that their margin boxes could overlap.
+// Some settings, the triangles that they could lie in, and the sides that their margin boxes could
+// cross. With no triangles they're all outside the region. With no sides, all their boxes fit.
 type Block { settings: Rect, nearby: Region }
 
 fn Region.block(self, settings: Rect, margin: Margin) -> Block {
+  // Keeping every triangle in reach would be right too, but then the blocks just outside the region
+  // would have to be split down to single settings.
+  close = settings.grown(Margin { speed: 1, power: 1 })
   reach = settings.grown(margin)
   nearby = Region {
-    triangles: @triangles.filter(triangle => reach.overlaps(triangle)),
+    triangles: @triangles.filter(triangle => close.overlaps(triangle)),
     outline: @outline.filter(side => reach.overlaps(side)),
   }
 
