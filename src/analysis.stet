@@ -35,6 +35,12 @@ pub data Analysis {
 pub fn analyze(log: [Cut], request: Request) -> Analysis {
   require log.size > 0
 
+  // Whichever way a setting is chosen, it's sound, and keeps the margin that was asked for.
+  claim if result.verdict.recommendation() is some(chosen) {
+    recommend.is_sound(chosen, log, request.steps)
+      and (request.margin is none or request.margin == chosen.margin)
+  }
+
   // No suggestion repeats a row of the log.
   claim every next in result.suggestions {
     every cut in log { cut.setting != next.setting }

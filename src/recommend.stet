@@ -13,6 +13,13 @@ pub data Recommendation {
 
 pub fn Recommendation.box(self) -> Rect { Rect.at(@setting).grown(@margin) }
 
+pub spec fn is_sound(chosen: Recommendation, log: [Cut], steps: Steps) -> Bool {
+  chosen.setting.speed % steps.speed == 0
+    and chosen.setting.power % steps.power == 0
+    and safety.avoids_failures(log, chosen.setting, chosen.margin)
+    and safety.stays_in_tested_area(log, chosen.setting, chosen.margin)
+}
+
 // Returns the fastest setting that keeps the margin. Among equally fast ones, it's the one with the
 // most room for error in power.
 pub fn choose(
@@ -22,27 +29,7 @@ pub fn choose(
   margin: Margin,
   steps: Steps,
 ) -> Recommendation? {
-  claim if result is some(chosen) { chosen.margin == margin }
-  claim if result is some(chosen) {
-    chosen.setting.speed % steps.speed == 0 and chosen.setting.power % steps.power == 0
-  }
-
-  // No cut within the margin ever failed, even at a setting that also passed.
-  claim if result is some(chosen) {
-    every cut in log {
-      if safety.is_within_margin(chosen.setting, margin, cut.setting) { cut.outcome == :clean }
-    }
-  }
-
-  // The corners of the margin box lie among the cuts.
-  claim if result is some(chosen) {
-    every corner: Setting {
-      if (corner.speed - chosen.setting.speed).abs() == margin.speed
-          and (corner.power - chosen.setting.power).abs() == margin.power {
-        safety.is_among(log, corner)
-      }
-    }
-  }
+  claim if result is some(chosen) { chosen.margin == margin and is_sound(chosen, log, steps) }
 
   (setting, power_room) =
     try fastest_with_most_room(region, margin, steps, mesh.bounds.scale().power)

@@ -2,7 +2,23 @@
 // can't reach the shop floor.
 import ./cuts { Cut }
 import ./mesh { Triangle }
-import ./plane { Margin, Rect, Setting, turn }
+import ./plane { Margin, Rect, Setting, max_level, turn }
+
+part safety_proof
+
+// No cut within the margin ever failed, even at a setting that also passed.
+pub spec fn avoids_failures(log: [Cut], center: Setting, margin: Margin) -> Bool {
+  every cut in log {
+    if is_within_margin(center, margin, cut.setting) { cut.outcome == :clean }
+  }
+}
+
+// Each corner of the margin box lies among the cuts.
+pub spec fn stays_in_tested_area(log: [Cut], center: Setting, margin: Margin) -> Bool {
+  margin.speed <= center.speed <= max_level - margin.speed
+    and margin.power <= center.power <= max_level - margin.power
+    and every corner in Rect.at(center).grown(margin).corners() { is_among(log, corner) }
+}
 
 // Whether drifting by up to the margin could take the machine from one setting to the other.
 pub spec fn is_within_margin(center: Setting, margin: Margin, other: Setting) -> Bool {
