@@ -18,3 +18,25 @@
 5. A suggested test never repeats an existing test, or another suggestion.
 6. No faster setting keeps the margin, and if any setting keeps it, one is recommended.
 7. The order of the rows never changes the answer.
+
+## Other rules that a user would notice
+- The log's separator may be a comma, semicolon, tab or bar. Case, spaces around cells, blank rows
+  and other columns are ignored. Any other bad row stops the run, since it may be a failed cut.
+- The limit of 1,000,000 isn't in the spec. It keeps the geometry exact, and is beyond any machine.
+- Cuts in the log needn't be on the machine's steps.
+- Of different failures at one setting, the worst is shown: unfinished, then burned, then burred.
+- Distances are measured with each axis stretched to its tested range, so units don't matter.
+- Where a grid cell could be split either way, the diagonal joins like outcomes, failures first.
+- A margin box may touch the dependable region's outline, but not cross it.
+- Of equally fast settings, the one with most room in power wins, and then the lowest power.
+- With no margins, room is the same share of the tested range on both axes, rounded up, and the
+  fastest setting with the most room wins.
+- If the margin doesn't fit, nothing is recommended. The report gives the widest that does fit, in
+  the same proportions.
+- Tests that all lie on one line are plotted and get suggestions, but have no dependable region.
+- A suggestion lies near the middle of two neighboring tests that differ. Those beside a clean test
+  come first, then those farthest from any test or earlier suggestion, then the faster.
+- Suggestions stay within the tested ranges of speed and power, as the machine's limits are unknown.
+  There may be fewer than were asked for, and there are none if every test had the same outcome.
+- The legend lists the first eight suggestions. The plot and the report have them all.
+- An `--out` that leads to the named log is refused, so that the plot can't replace it.

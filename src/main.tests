@@ -11,6 +11,8 @@ const square = """
   500,50,burred
   """
 
+const mild_steel: [u8] = embed "../examples/mild-steel.csv"
+
 fn with_tool(scene: fn()) {
   scenarios.run(main, autostart: false, files: [("cuts.csv", square)], scene)
 }
@@ -152,5 +154,27 @@ test "the plot never replaces the log" with scenarios {
 test "a plot that can't be saved exits with 3" with scenarios {
   with_tool(() => {
     expect run_command("cuts.csv -o missing/plot.svg").exit_code == 3
+  })
+}
+
+test "the README's example" with scenarios {
+  with_tool(() => {
+    stdout = """
+      57 cuts at 56 settings: 21 clean, 12 burred, 12 burned, 11 unfinished
+        speed 4250, power 2800 passed and failed, so it counts as burred
+
+      Recommended: speed 3850, power 2400
+        the fastest setting that keeps ±200 speed and ±100 power
+        margin box: speed 3650 to 4050, power 2300 to 2500
+        power has room for ±137
+
+      Test next:
+        1. speed 3750, power 2000 (between clean and burred)
+        2. speed 3250, power 2800 (between clean and burned)
+        3. speed 2750, power 1600 (between clean and burred)
+
+      """
+    options = "--speed-margin 200 --power-margin 100 --speed-step 50 --power-step 50 --suggest 3"
+    expect run_command("- {options} -o window.svg", input: mild_steel) == CommandResult { stdout }
   })
 }

@@ -2,5 +2,24 @@
 # Tests the output and exit codes of the built program, $PROGRAM. It runs in an empty folder.
 set -eu
 
+expect_exit() {
+  expected=$1
+  shift
+  code=0
+  "$PROGRAM" "$@" > out 2> err || code=$?
+  [ "$code" = "$expected" ] || { echo "$*: exited with $code, not $expected: $(cat err)"; exit 1; }
+}
+
 printf 'speed,power,outcome\n0,0,clean\n40,0,clean\n0,40,clean\n' > cuts.csv
-"$PROGRAM" cuts.csv -o plot.svg --speed-margin 5 --power-margin 5 | grep -q 'speed 25, power 5'
+
+expect_exit 0 cuts.csv --speed-margin 5 --power-margin 5 --out plot.svg
+grep -qx 'Recommended: speed 25, power 5' out
+
+expect_exit 0 - --speed-margin 5 --power-margin 5 < cuts.csv
+cmp out plot.svg
+grep -qx 'Recommended: speed 25, power 5' err
+
+expect_exit 1 cuts.csv --speed-margin 11 --power-margin 11
+expect_exit 2 missing.csv
+expect_exit 2 cuts.csv -o cuts.csv
+expect_exit 3 cuts.csv -o missing/plot.svg
