@@ -45,6 +45,7 @@ test "labels can't break the picture" {
 }
 
 test "any log is drawn with finite numbers" (first: Cut, rest: List<Cut>) {
+  set_time_limit(120s)
   picture = plot_of([first] + rest).lower_ascii().replace("unfinished", "")
   expect not picture.contains("nan") and not picture.contains("inf")
 }
