@@ -13,11 +13,26 @@ pub data Recommendation {
 
 pub fn Recommendation.box(self) -> Rect { Rect.at(@setting).grown(@margin) }
 
+// The margin that the report promises when it says how much room the power has.
+pub fn Recommendation.room(self) -> Margin { Margin { ..@margin, power: @power_room } }
+
+// Both the margin that was asked for and the extra room in power are safe to rely on.
 pub spec fn is_sound(chosen: Recommendation, log: [Cut], steps: Steps) -> Bool {
+  room = Margin { speed: chosen.margin.speed, power: chosen.power_room }
   chosen.setting.speed % steps.speed == 0
     and chosen.setting.power % steps.power == 0
     and safety.avoids_failures(log, chosen.setting, chosen.margin)
     and safety.stays_in_tested_area(log, chosen.setting, chosen.margin)
+    and safety.avoids_failures(log, chosen.setting, room)
+    and safety.stays_in_tested_area(log, chosen.setting, room)
+}
+
+fn Recommendation.passes_check(self, log: [Cut], mesh: Mesh, steps: Steps) -> Bool {
+  claim if result { is_sound(self, log, steps) }
+
+  steps.allow(@setting)
+    and safety.is_safe(log, mesh.triangles, @box())
+    and safety.is_safe(log, mesh.triangles, Rect.at(@setting).grown(@room()))
 }
 
 // Returns the fastest setting that keeps the margin. Among equally fast ones, it's the one with the
@@ -34,7 +49,7 @@ pub fn choose(
   (setting, power_room) =
     try fastest_with_most_room(region, margin, steps, mesh.bounds.scale().power)
   chosen = Recommendation { setting, margin, power_room }
-  if not steps.allow(setting) or not safety.is_safe(log, mesh.triangles, chosen.box()) {
+  if not chosen.passes_check(log, mesh, steps) {
     panic("the search chose a setting that isn't safe")
   }
 

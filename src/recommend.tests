@@ -37,6 +37,16 @@ test "the choice is the fastest, and none as fast has more room" (seed: u16, pow
   }
 }
 
+test "the check refuses room in power that reaches a failed cut, or leaves the tested area" {
+  (picture, most) =
+    each((["ccc", "cnc", "ccc", "ccc", "ccc"], 9), (["ccc", "ccc", "ccc", "ccc", "..."], 10))
+  log = grid(picture)
+  mesh = meshes.triangulate(survey.merge(log))
+  chosen = Recommendation { setting: at(10, 20), margin: five, power_room: most }
+  expect chosen.passes_check(log, mesh, Steps {})
+  expect not Recommendation { ..chosen, power_room: most + 1 }.passes_check(log, mesh, Steps {})
+}
+
 test "any log and margin pass the safety check" (
   first: Cut,
   rest: List<Cut>,
