@@ -1,7 +1,7 @@
 // Everything that the report and the plot show.
 import ./cuts { Cut }
 import ./mesh as meshes { Mesh }
-import ./plane { Margin, Steps }
+import ./plane { Margin, Setting, Steps }
 import ./recommend { Recommendation }
 import ./region as regions { Region }
 import ./suggest { Suggestion }
@@ -32,6 +32,13 @@ pub data Analysis {
   suggestions: List<Suggestion>,
 }
 
+spec fn is_in_tested_ranges(log: [Cut], setting: Setting) -> Bool {
+  log.any(cut => cut.setting.speed <= setting.speed)
+    and log.any(cut => cut.setting.speed >= setting.speed)
+    and log.any(cut => cut.setting.power <= setting.power)
+    and log.any(cut => cut.setting.power >= setting.power)
+}
+
 pub fn analyze(log: [Cut], request: Request) -> Analysis {
   require log.size > 0
 
@@ -44,6 +51,31 @@ pub fn analyze(log: [Cut], request: Request) -> Analysis {
   // No suggestion repeats a row of the log.
   claim every next in result.suggestions {
     every cut in log { cut.setting != next.setting }
+  }
+
+  // They're on the request's steps, all different, and no more than were asked for.
+  claim every next in result.suggestions {
+    next.setting.speed % request.steps.speed == 0 and next.setting.power % request.steps.power == 0
+  }
+
+  claim every i, next in result.suggestions {
+    every earlier in result.suggestions[..i] { earlier.setting != next.setting }
+  }
+
+  claim result.suggestions.size <= request.suggestions
+
+  // None asks the machine for a speed or a power beyond those that it has been run at.
+  claim every next in result.suggestions { is_in_tested_ranges(log, next.setting) }
+
+  // The plot and the report show each setting in the log, and a failed one never as clean.
+  claim every cut in log {
+    any test in result.mesh.tests { test.setting == cut.setting }
+  }
+
+  claim every test in result.mesh.tests {
+    every cut in log {
+      if cut.setting == test.setting and cut.outcome != :clean { test.outcome != :clean }
+    }
   }
 
   mesh = meshes.triangulate(survey.merge(log))

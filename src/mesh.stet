@@ -18,6 +18,7 @@ pub data Mesh {
 pub fn triangulate(tests: [Test]) -> Mesh {
   require tests.size > 0
   claim result.tests == tests
+  claim result.bounds == Rect.around(tests.map(test => test.setting))
 
   bounds = Rect.around(tests.map(test => test.setting))
   var draft = sweep(tests)

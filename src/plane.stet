@@ -20,6 +20,13 @@ pub data Rect { low: Setting, high: Setting }
 pub fn Rect.around(settings: [Setting]) -> Rect {
   require settings.size > 0
 
+  // It holds them all, and each of its edges touches one.
+  claim every setting in settings { result.has(setting) }
+  claim any setting in settings { setting.speed == result.low.speed }
+  claim any setting in settings { setting.speed == result.high.speed }
+  claim any setting in settings { setting.power == result.low.power }
+  claim any setting in settings { setting.power == result.high.power }
+
   var low = settings[0], high = settings[0]
   for setting in settings {
     low = Setting { speed: min(low.speed, setting.speed), power: min(low.power, setting.power) }

@@ -34,6 +34,8 @@ pub fn further_tests(mesh: Mesh, steps: Steps, count: Size) -> List<Suggestion> 
     every earlier in result[..i] { earlier.setting != next.setting }
   }
 
+  claim every next in result { mesh.bounds.has(next.setting) }
+
   scale = mesh.bounds.scale()
   var waiting = candidates(mesh, steps), chosen = List<Suggestion>()
   var taken = mesh.tests.map(test => test.setting)
@@ -60,6 +62,7 @@ fn gap_around(setting: Setting, others: [Setting], scale: Scale) -> i128 {
 // The settings on the machine's steps around the middle of each edge whose ends differ.
 fn candidates(mesh: Mesh, steps: Steps) -> List<Candidate> {
   claim every each in result { steps.allow(each.suggestion.setting) }
+  claim every each in result { mesh.bounds.has(each.suggestion.setting) }
 
   var found = List<Candidate>()
   for (a, b) in mesh.edges {
