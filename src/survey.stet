@@ -42,6 +42,19 @@ pub fn merge(cuts: [Cut]) -> List<Test> {
     }
   }
 
+  // The worst outcome is the one that's kept, and passing as well makes a failed setting erratic.
+  claim every test in result {
+    every cut in cuts {
+      if cut.setting == test.setting { severity(cut.outcome) <= severity(test.outcome) }
+    }
+  }
+
+  claim every test in result {
+    test.is_erratic == (test.outcome != :clean and has_passed(cuts, test.setting))
+  }
+
+  claim result.strictly_sorted(comes_before)
+
   var by_setting = Map<Setting, Test>()
   for done, cut in cuts {
     invariant every setting, test in by_setting { test.setting == setting }
@@ -51,7 +64,11 @@ pub fn merge(cuts: [Cut]) -> List<Test> {
 
     invariant every seen in cuts[..done] {
       by_setting.get(seen.setting) is some(test)
-        and (seen.outcome == :clean or test.outcome != :clean)
+        and severity(seen.outcome) <= severity(test.outcome)
+    }
+
+    invariant every setting, test in by_setting {
+      test.is_erratic == (test.outcome != :clean and has_passed(cuts[..done], setting))
     }
 
     by_setting[cut.setting] = if by_setting.get(cut.setting) is some(earlier) {
@@ -62,4 +79,46 @@ pub fn merge(cuts: [Cut]) -> List<Test> {
   }
 
   by_setting.values().sorted_by(test => (test.setting.speed, test.setting.power))
+}
+
+spec fn has_passed(cuts: [Cut], setting: Setting) -> Bool {
+  cuts.has(Cut { setting, outcome: :clean })
+}
+
+spec fn comes_before(a: Test, b: Test) -> Bool {
+  a.setting.speed < b.setting.speed
+    or (a.setting.speed == b.setting.speed and a.setting.power < b.setting.power)
+}
+
+// Neither reordering the rows nor repeating one changes the tests.
+pub proof fn same_rows_merge_alike(a: [Cut], b: [Cut]) {
+  require every cut in a { b.has(cut) }
+  require every cut in b { a.has(cut) }
+  claim merge(a) == merge(b)
+
+  has_the_same_tests(a, b)
+  has_the_same_tests(b, a)
+  same_members_sorted(merge(a), merge(b), comes_before)
+}
+
+proof fn has_the_same_tests(a: [Cut], b: [Cut]) {
+  require every cut in a { b.has(cut) }
+  require every cut in b { a.has(cut) }
+  claim every test in merge(a) { merge(b).has(test) }
+
+  prove every test in merge(a) {
+    any other in merge(b) { other.setting == test.setting }
+  }
+
+  prove every test in merge(a) {
+    every other in merge(b) {
+      if other.setting == test.setting { other.outcome == test.outcome }
+    }
+  }
+
+  prove every test in merge(a) {
+    every other in merge(b) {
+      if other.setting == test.setting { other == test }
+    }
+  }
 }
