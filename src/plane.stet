@@ -91,6 +91,8 @@ pub fn Rect.grown(self, margin: Margin) -> Rect {
 // Whether the rectangle's inside meets a segment, or a triangle that runs counterclockwise. Just
 // touching doesn't count. Convex shapes miss each other only if a side of one separates them.
 pub fn Rect.overlaps(self, shape: [Setting]) -> Bool {
+  claim result == @meets(shape)
+
   extent = Rect.around(shape)
   if extent.high.speed <= @low.speed or extent.low.speed >= @high.speed { return false }
   if extent.high.power <= @low.power or extent.low.power >= @high.power { return false }
@@ -102,4 +104,24 @@ pub fn Rect.overlaps(self, shape: [Setting]) -> Bool {
   }
 
   true
+}
+
+// Whether no side of the rectangle separates it from the shape, and no side of the shape does.
+pub spec fn Rect.meets(self, shape: [Setting]) -> Bool {
+  opaque
+  shape.any(point => point.speed > @low.speed)
+    and shape.any(point => point.speed < @high.speed)
+    and shape.any(point => point.power > @low.power)
+    and shape.any(point => point.power < @high.power)
+    and every i in 0..shape.size { @is_partly_left(shape[i], shape[(i + 1) % shape.size]) }
+}
+
+// Whether some corner lies to the left of the line from a to b.
+pub spec fn Rect.is_partly_left(self, a: Setting, b: Setting) -> Bool {
+  opaque
+  corners = @corners()
+  turn(a, b, corners[0]) > 0
+    or turn(a, b, corners[1]) > 0
+    or turn(a, b, corners[2]) > 0
+    or turn(a, b, corners[3]) > 0
 }

@@ -1,4 +1,5 @@
 // The dependable region, and the search for the fastest margin box that fits in it.
+import ./fit
 import ./mesh { Mesh }
 import ./plane { Level, Margin, Rect, Setting, Steps }
 
@@ -78,6 +79,25 @@ fn on_steps(low: Int, high: Int, step: Int) -> (Int, Int)? {
 type Block { settings: Rect, nearby: Region }
 
 fn Region.block(self, settings: Rect, margin: Margin) -> Block {
+  // What's left out makes no difference to any of the block's settings.
+  claim result.settings == settings
+  claim every setting: Setting {
+    if settings.has(setting) {
+      fit.is_inside(result.nearby, setting) == fit.is_inside(self, setting)
+    }
+  }
+
+  claim every setting: Setting {
+    if settings.has(setting) {
+      fit.is_clear_of_outline(result.nearby, setting, margin)
+        == fit.is_clear_of_outline(self, setting, margin)
+    }
+  }
+
+  claim if settings.low == settings.high and fit.is_clear_of_outline(self, settings.low, margin) {
+    result.nearby.outline.is_empty()
+  }
+
   // Keeping every triangle in reach would be right too, but then the blocks just outside the region
   // would have to be split down to single settings.
   close = settings.grown(Margin { speed: 1, power: 1 })
@@ -87,6 +107,8 @@ fn Region.block(self, settings: Rect, margin: Margin) -> Block {
     outline: @outline.filter(side => reach.overlaps(side)),
   }
 
+  proof fit.only_what_is_near_matters(self, settings, Margin { speed: 1, power: 1 }, close)
+  proof fit.only_what_is_near_matters(self, settings, margin, reach)
   Block { settings, nearby }
 }
 
@@ -99,8 +121,23 @@ fn is_more_promising(a: Block, b: Block) -> Bool {
 // The settings whose boxes cross a given side form a convex set, so if a block's corners are in
 // that set, the whole block is. This always settles a block of one setting.
 fn Block.is_ruled_out(self, margin: Margin) -> Bool {
+  claim if result {
+    every setting: Setting {
+      if @settings.has(setting) { not fit.is_clear_of_outline(@nearby, setting, margin) }
+    }
+  }
+
   corners = @settings.corners()
-  @nearby.outline.any(side => corners.all(corner => Rect.at(corner).grown(margin).overlaps(side)))
+  proof fit.corners_speak_for_block(@nearby, @settings, margin)
+  @nearby.outline.any(side => corners.all(corner => crosses_box(side, corner, margin)))
+}
+
+fn crosses_box(side: [Setting; 2], center: Setting, margin: Margin) -> Bool {
+  claim if result { fit.cuts_through(side, center, margin) }
+
+  box = Rect.at(center).grown(margin)
+  proof fit.overlap_cuts(side, center, margin, box)
+  box.overlaps(side)
 }
 
 // Splits two or more settings across the axis that has more steps.

@@ -1,0 +1,44 @@
+// What it means for a margin box to fit in the dependable region. The search is proved against
+// these terms, so they share none of its geometry.
+import ./plane { Margin, Rect, Setting, Steps }
+import ./region { Region }
+
+part fit_proof
+
+pub spec fn is_inside(region: Region, setting: Setting) -> Bool {
+  any triangle in region.triangles { holds(triangle, setting) }
+}
+
+pub spec fn is_clear_of_outline(region: Region, center: Setting, margin: Margin) -> Bool {
+  every side in region.outline { not cuts_through(side, center, margin) }
+}
+
+// Whether the setting is in the counterclockwise triangle, or on its edge.
+pub spec fn holds(triangle: [Setting; 3], setting: Setting) -> Bool {
+  opaque
+  (a, b, c) = (triangle[0], triangle[1], triangle[2])
+  leftness(a, b, c) > 0
+    and leftness(a, b, setting) >= 0
+    and leftness(b, c, setting) >= 0
+    and leftness(c, a, setting) >= 0
+}
+
+// Whether the side passes through the inside of the margin box: they overlap on both axes, and the
+// side's line is nearer to the center than the box reaches in that direction.
+pub spec fn cuts_through(side: [Setting; 2], center: Setting, margin: Margin) -> Bool {
+  opaque
+  (a, b) = (side[0], side[1])
+  min(a.speed, b.speed) - margin.speed < center.speed < max(a.speed, b.speed) + margin.speed
+    and min(a.power, b.power) - margin.power < center.power < max(a.power, b.power) + margin.power
+    and leftness(a, b, center).abs() < reach(a, b, margin)
+}
+
+// How far the setting is to the left of the line from a to b, times the distance between them.
+spec fn leftness(a: Setting, b: Setting, setting: Setting) -> Int {
+  (b.speed - a.speed) * (setting.power - a.power) - (b.power - a.power) * (setting.speed - a.speed)
+}
+
+// The most that drifting within the margin can change that.
+spec fn reach(a: Setting, b: Setting, margin: Margin) -> Int {
+  (b.speed - a.speed).abs() * margin.power + (b.power - a.power).abs() * margin.speed
+}
