@@ -5,12 +5,32 @@ import ./region { Region }
 
 part fit_proof
 
+// Whether the machine can be set to this, and drift by the margin without leaving the region.
+pub spec fn keeps(region: Region, steps: Steps, setting: Setting, margin: Margin) -> Bool {
+  is_on_steps(steps, setting)
+    and is_inside(region, setting)
+    and is_clear_of_outline(region, setting, margin)
+    and is_within_extent(region, setting, margin)
+}
+
+pub spec fn is_on_steps(steps: Steps, setting: Setting) -> Bool {
+  setting.speed % steps.speed == 0 and setting.power % steps.power == 0
+}
+
 pub spec fn is_inside(region: Region, setting: Setting) -> Bool {
   any triangle in region.triangles { holds(triangle, setting) }
 }
 
 pub spec fn is_clear_of_outline(region: Region, center: Setting, margin: Margin) -> Bool {
   every side in region.outline { not cuts_through(side, center, margin) }
+}
+
+// The outline goes at least as far as the box does, in all four directions.
+pub spec fn is_within_extent(region: Region, center: Setting, margin: Margin) -> Bool {
+  region.outline.any(side => side[0].speed <= center.speed - margin.speed)
+    and region.outline.any(side => side[0].speed >= center.speed + margin.speed)
+    and region.outline.any(side => side[0].power <= center.power - margin.power)
+    and region.outline.any(side => side[0].power >= center.power + margin.power)
 }
 
 // Whether the setting is in the counterclockwise triangle, or on its edge.

@@ -14,6 +14,14 @@ pub fn turn(a: Setting, b: Setting, c: Setting) -> Int {
   (b.speed - a.speed) * (c.power - a.power) - (b.power - a.power) * (c.speed - a.speed)
 }
 
+// Whether the setting is in a counterclockwise triangle, or on its edge.
+pub fn is_in_triangle(a: Setting, b: Setting, c: Setting, setting: Setting) -> Bool {
+  turn(a, b, c) > 0
+    and turn(a, b, setting) >= 0
+    and turn(b, c, setting) >= 0
+    and turn(c, a, setting) >= 0
+}
+
 // The settings from one corner to the other, including the edges.
 pub data Rect { low: Setting, high: Setting }
 

@@ -1,7 +1,9 @@
 // The dependable region, and the search for the fastest margin box that fits in it.
 import ./fit
 import ./mesh { Mesh }
-import ./plane { Level, Margin, Rect, Setting, Steps }
+import ./plane { Level, Margin, Rect, Setting, Span, Steps, is_in_triangle }
+
+part region_proof
 
 // The triangles whose three corners are clean, and the sides that only one of them has. Failure may
 // begin anywhere between a clean test and a failed one, so no other triangle is trusted.
@@ -27,36 +29,84 @@ pub fn dependable(mesh: Mesh) -> Region {
 // Returns the fastest setting on the machine's steps whose margin box lies in the region. Among
 // equally fast ones, it's the one with the lowest power.
 pub fn Region.fastest(self, margin: Margin, steps: Steps) -> Setting? {
+  claim if result is some(found) { fit.keeps(self, steps, found, margin) }
+  claim every other: Setting {
+    if fit.keeps(self, steps, other, margin) { result is some(found) and not beats(other, found) }
+  }
+
   @search(try @candidates(margin, steps), margin, steps)
 }
 
 // The same, among the settings with one speed, which has to be on the machine's steps.
 pub fn Region.fit_at_speed(self, speed: Level, margin: Margin, steps: Steps) -> Setting? {
+  proved require speed % steps.speed == 0
+  claim if result is some(found) {
+    found.speed == speed and fit.keeps(self, steps, found, margin)
+  }
+
+  claim every other: Setting {
+    if other.speed == speed and fit.keeps(self, steps, other, margin) {
+      result is some(found) and not beats(other, found)
+    }
+  }
+
   Rect { low, high } = try @candidates(margin, steps)
   if not (low.speed <= speed <= high.speed) { return none }
   @search(Rect { low: Setting { ..low, speed }, high: Setting { ..high, speed } }, margin, steps)
 }
 
+spec fn beats(a: Setting, b: Setting) -> Bool {
+  a.speed > b.speed or (a.speed == b.speed and a.power < b.power)
+}
+
 fn Region.search(self, settings: Rect, margin: Margin, steps: Steps) -> Setting? {
+  proved require is_aligned(settings, steps)
+  claim if result is some(found) { settings.has(found) and @admits(found, margin, steps) }
+  claim every other: Setting {
+    if settings.has(other) and @admits(other, margin, steps) {
+      result is some(found) and not beats(other, found)
+    }
+  }
+
   var queue = Heap<Block>()
   queue.push(@block(settings, margin), is_more_promising)
 
   // There can be 10^12 settings, so they're judged a block at a time, and a block is only split if
   // the outline passes near it.
   while queue.pop(is_more_promising) is some(block) {
-    if block.nearby.triangles.is_empty() { continue }
-    if block.nearby.outline.is_empty() { return block.best() }
-    if block.is_ruled_out(margin) { continue }
-    for half in halves(block.settings, steps) {
-      queue.push(block.nearby.block(half, margin), is_more_promising)
+    invariant is_heap(queue.items(), is_more_promising)
+    invariant every waiting in queue.items() { waiting.is_part_of(self, settings, margin, steps) }
+    invariant every other: Setting {
+      if settings.has(other) and @admits(other, margin, steps) { is_in_some(queue.items(), other) }
     }
+
+    if block.nearby.triangles.is_empty() { continue }
+    if block.nearby.outline.is_empty() and block.nearby.has(block.best()) { return block.best() }
+    if block.settings.low == block.settings.high or block.is_ruled_out(margin) { continue }
+    [first, second] = halves(block.settings, steps)
+    queue.push(block.nearby.block(first, margin), is_more_promising)
+    queue.push(block.nearby.block(second, margin), is_more_promising)
   }
 
   none
 }
 
+fn Region.has(self, setting: Setting) -> Bool {
+  claim result == fit.is_inside(self, setting)
+
+  @triangles.any(corners => is_in_triangle(corners[0], corners[1], corners[2], setting))
+}
+
 // The settings whose margin boxes lie in the rectangle around the region. The corners are on steps.
 fn Region.candidates(self, margin: Margin, steps: Steps) -> Rect? {
+  claim if result is some(settings) { is_aligned(settings, steps) }
+  claim every setting: Setting {
+    if fit.is_on_steps(steps, setting) {
+      fit.is_within_extent(self, setting, margin)
+        == (result is some(settings) and settings.has(setting))
+    }
+  }
+
   if @outline.is_empty() { return none }
   Rect { low, high } = Rect.around(@outline.map(side => side[0]))
   speeds = try on_steps(low.speed + margin.speed, high.speed - margin.speed, steps.speed)
@@ -68,7 +118,17 @@ fn Region.candidates(self, margin: Margin, steps: Steps) -> Rect? {
 }
 
 // The first and last multiples of the step from low to high.
-fn on_steps(low: Int, high: Int, step: Int) -> (Int, Int)? {
+fn on_steps(low: Int, high: Int, step: Span) -> (Int, Int)? {
+  claim if result is some((from, to)) {
+    low <= from <= to <= high and from % step == 0 and to % step == 0
+  }
+
+  claim every level: Level {
+    if level % step == 0 and low <= level <= high {
+      result is some((from, to)) and from <= level <= to
+    }
+  }
+
   first = low.round_up(step)
   last = high.floor_div(step) * step
   if first <= last { (first, last) } else { none }
@@ -119,7 +179,7 @@ fn is_more_promising(a: Block, b: Block) -> Bool {
 }
 
 // The settings whose boxes cross a given side form a convex set, so if a block's corners are in
-// that set, the whole block is. This always settles a block of one setting.
+// that set, the whole block is.
 fn Block.is_ruled_out(self, margin: Margin) -> Bool {
   claim if result {
     every setting: Setting {
@@ -142,17 +202,28 @@ fn crosses_box(side: [Setting; 2], center: Setting, margin: Margin) -> Bool {
 
 // Splits two or more settings across the axis that has more steps.
 fn halves(settings: Rect, steps: Steps) -> [Rect; 2] {
+  proved require is_aligned(settings, steps) and settings.low != settings.high
+  claim is_aligned(result[0], steps) and encloses(settings, result[0])
+  claim is_aligned(result[1], steps) and encloses(settings, result[1])
+  claim every setting: Setting {
+    if settings.has(setting) and fit.is_on_steps(steps, setting) {
+      result[0].has(setting) or result[1].has(setting)
+    }
+  }
+
   Rect { low, high } = settings
   across = (high.speed - low.speed) / steps.speed
   up = (high.power - low.power) / steps.power
   if across >= up {
     speed = low.speed + across / 2 * steps.speed
+    proof splits_between_steps(low.speed, high.speed, steps.speed, speed)
     [
       Rect { low, high: Setting { ..high, speed } },
       Rect { low: Setting { ..low, speed: speed + steps.speed }, high },
     ]
   } else {
     power = low.power + up / 2 * steps.power
+    proof splits_between_steps(low.power, high.power, steps.power, power)
     [
       Rect { low, high: Setting { ..high, power } },
       Rect { low: Setting { ..low, power: power + steps.power }, high },

@@ -2,7 +2,7 @@
 // can't reach the shop floor.
 import ./cuts { Cut }
 import ./mesh { Triangle }
-import ./plane { Margin, Rect, Setting, max_level, turn }
+import ./plane { Margin, Rect, Setting, is_in_triangle, max_level, turn }
 
 part safety_proof
 
@@ -33,13 +33,6 @@ pub spec fn is_among(log: [Cut], setting: Setting) -> Bool {
       any c in log { is_in_triangle(a.setting, b.setting, c.setting, setting) }
     }
   }
-}
-
-fn is_in_triangle(a: Setting, b: Setting, c: Setting, setting: Setting) -> Bool {
-  turn(a, b, c) > 0
-    and turn(a, b, setting) >= 0
-    and turn(b, c, setting) >= 0
-    and turn(c, a, setting) >= 0
 }
 
 // The triangles are only hints about which three cuts to try.
