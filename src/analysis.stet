@@ -1,7 +1,8 @@
 // Everything that the report and the plot show.
 import ./cuts { Cut }
+import ./fit
 import ./mesh as meshes { Mesh }
-import ./plane { Margin, Setting, Steps }
+import ./plane { Margin, Rect, Setting, Steps }
 import ./recommend { Recommendation }
 import ./region as regions { Region }
 import ./suggest { Suggestion }
@@ -32,6 +33,35 @@ pub data Analysis {
   suggestions: List<Suggestion>,
 }
 
+// What each verdict tells its reader. Only one can be true, so refusing a good request breaks this.
+spec fn Verdict.is_true_of(self, region: Region, tested: Rect, request: Request) -> Bool {
+  steps = request.steps
+  match self {
+    :fastest(chosen) => request.margin == chosen.margin and recommend.is_best(chosen, region, steps)
+    :roomiest(chosen) => {
+      request.margin is none
+        and fit.is_widest(region, steps, chosen.margin, ranges_of(tested))
+        and recommend.is_best(chosen, region, steps)
+    }
+    :too_wide(requested, widest) => {
+      request.margin == requested
+        and fit.none_keeps(region, steps, requested)
+        and fit.is_widest(region, steps, widest, requested)
+    }
+    :no_room => {
+      region.triangles.size > 0 and every margin: Margin { fit.none_keeps(region, steps, margin) }
+    }
+    :no_region => region.triangles.size == 0
+  }
+}
+
+spec fn ranges_of(tested: Rect) -> Margin {
+  Margin {
+    speed: max(tested.high.speed - tested.low.speed, 1),
+    power: max(tested.high.power - tested.low.power, 1),
+  }
+}
+
 spec fn is_in_tested_ranges(log: [Cut], setting: Setting) -> Bool {
   log.any(cut => cut.setting.speed <= setting.speed)
     and log.any(cut => cut.setting.speed >= setting.speed)
@@ -47,6 +77,14 @@ pub fn analyze(log: [Cut], request: Request) -> Analysis {
     recommend.is_sound(chosen, log, request.steps)
       and (request.margin is none or request.margin == chosen.margin)
   }
+
+  // It's the best setting there is, and there's only no recommendation if no setting fits.
+  claim result.verdict.is_true_of(result.region, result.mesh.bounds, request)
+
+  // Room is measured against exactly the ranges that were tested.
+  claim every cut in log { result.mesh.bounds.has(cut.setting) }
+  claim is_in_tested_ranges(log, result.mesh.bounds.low)
+  claim is_in_tested_ranges(log, result.mesh.bounds.high)
 
   // No suggestion repeats a row of the log.
   claim every next in result.suggestions {
@@ -86,9 +124,15 @@ pub fn analyze(log: [Cut], request: Request) -> Analysis {
 }
 
 fn decide(log: [Cut], mesh: Mesh, region: Region, request: Request) -> Verdict {
+  claim result.is_true_of(region, mesh.bounds, request)
+  claim if result.recommendation() is some(chosen) {
+    recommend.is_sound(chosen, log, request.steps)
+  }
+
   if region.triangles.is_empty() { return :no_region }
 
   steps = request.steps
+  proof fit.smaller_margins_fit(region, steps, Margin { speed: 1, power: 1 })
   if request.margin is some(margin) {
     if recommend.choose(log, mesh, region, margin, steps) is some(chosen) {
       return :fastest(chosen)

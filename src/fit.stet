@@ -1,6 +1,6 @@
 // What it means for a margin box to fit in the dependable region. The search is proved against
 // these terms, so they share none of its geometry.
-import ./plane { Margin, Rect, Setting, Steps }
+import ./plane { Margin, Rect, Setting, Span, Steps }
 import ./region { Region }
 
 part fit_proof
@@ -11,6 +11,36 @@ pub spec fn keeps(region: Region, steps: Steps, setting: Setting, margin: Margin
     and is_inside(region, setting)
     and is_clear_of_outline(region, setting, margin)
     and is_within_extent(region, setting, margin)
+}
+
+pub spec fn none_keeps(region: Region, steps: Steps, margin: Margin) -> Bool {
+  every setting: Setting { not keeps(region, steps, setting, margin) }
+}
+
+// How much of a shape a margin covers, on the axis where it covers less. That's counted in whole
+// units of the shape's longer side.
+pub spec fn room(margin: Margin, shape: Margin) -> Int {
+  opaque
+  whole = max(shape.speed, shape.power)
+  min(whole, min(margin.speed * whole / shape.speed, margin.power * whole / shape.power))
+}
+
+// Some setting keeps this margin, and none keeps one with more room.
+pub spec fn is_widest(region: Region, steps: Steps, widest: Margin, shape: Margin) -> Bool {
+  is_in_proportion(widest, shape)
+    and not none_keeps(region, steps, widest)
+    and every margin: Margin {
+      if room(margin, shape) > room(widest, shape) { none_keeps(region, steps, margin) }
+    }
+}
+
+// It's the smallest margin with that much room.
+pub spec fn is_in_proportion(margin: Margin, shape: Margin) -> Bool {
+  every other: Margin {
+    if room(other, shape) >= room(margin, shape) {
+      other.speed >= margin.speed and other.power >= margin.power
+    }
+  }
 }
 
 pub spec fn is_on_steps(steps: Steps, setting: Setting) -> Bool {

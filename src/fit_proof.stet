@@ -1,4 +1,5 @@
-// Shows that the search's tests of a whole block of settings are right about each one in it.
+// Shows that margins can be bisected, and that the search's tests of a whole block of settings are
+// right about each one in it.
 part of fit
 
 pub spec fn is_grown(outer: Rect, inner: Rect, margin: Margin) -> Bool {
@@ -6,6 +7,89 @@ pub spec fn is_grown(outer: Rect, inner: Rect, margin: Margin) -> Bool {
     and outer.low.power == inner.low.power - margin.power
     and outer.high.speed == inner.high.speed + margin.speed
     and outer.high.power == inner.high.power + margin.power
+}
+
+// A setting that keeps a margin keeps any smaller one.
+pub proof fn smaller_margins_fit(region: Region, steps: Steps, smaller: Margin) {
+  claim every margin: Margin {
+    every setting: Setting {
+      if smaller.speed <= margin.speed
+          and smaller.power <= margin.power
+          and keeps(region, steps, setting, margin) {
+        keeps(region, steps, setting, smaller)
+      }
+    }
+  } by {
+    smaller_margin_fits(region, steps, setting, margin, smaller)
+  }
+}
+
+proof fn smaller_margin_fits(
+  region: Region,
+  steps: Steps,
+  setting: Setting,
+  margin: Margin,
+  smaller: Margin,
+) {
+  require smaller.speed <= margin.speed,
+    smaller.power <= margin.power,
+    keeps(region, steps, setting, margin)
+  claim keeps(region, steps, setting, smaller)
+
+  prove every side in region.outline { not cuts_through(side, setting, smaller) } by {
+    prove reach(side[0], side[1], smaller) <= reach(side[0], side[1], margin)
+  }
+}
+
+// The margin is the shape, scaled so that its longer side has this size, and rounded up.
+pub spec fn is_scaled(margin: Margin, shape: Margin, size: Int) -> Bool {
+  opaque
+  whole = max(shape.speed, shape.power)
+  1 <= size <= whole
+    and (margin.speed - 1) * whole < shape.speed * size <= margin.speed * whole
+    and (margin.power - 1) * whole < shape.power * size <= margin.power * whole
+}
+
+pub proof fn last_to_fit_is_widest(
+  region: Region,
+  steps: Steps,
+  shape: Margin,
+  size: Int,
+  last: Margin,
+  next: Margin,
+) {
+  require is_scaled(last, shape, size), not none_keeps(region, steps, last)
+  require size == shape.longer()
+    or (is_scaled(next, shape, size + 1) and none_keeps(region, steps, next))
+  claim is_widest(region, steps, last, shape)
+
+  room_is_size(last, shape, size)
+  if size != shape.longer() {
+    room_is_size(next, shape, size + 1)
+    smaller_margins_fit(region, steps, next)
+  }
+}
+
+proof fn room_is_size(scaled: Margin, shape: Margin, size: Int) {
+  require is_scaled(scaled, shape, size)
+  claim room(scaled, shape) == size
+  claim every margin: Margin {
+    if room(margin, shape) >= size {
+      margin.speed >= scaled.speed and margin.power >= scaled.power
+    }
+  } by {
+    share_is_at_least(margin.speed, shape.speed, shape.longer(), size)
+    share_is_at_least(margin.power, shape.power, shape.longer(), size)
+  }
+
+  share_is_at_least(scaled.speed, shape.speed, shape.longer(), size)
+  share_is_at_least(scaled.power, shape.power, shape.longer(), size)
+  share_is_at_least(scaled.speed, shape.speed, shape.longer(), size + 1)
+  share_is_at_least(scaled.power, shape.power, shape.longer(), size + 1)
+}
+
+proof fn share_is_at_least(length: Span, side: Span, whole: Span, size: Int) {
+  claim (length * whole / side >= size) == (length * whole >= side * size)
 }
 
 // Only the triangles and the sides that overlap a margin around a block matter to its settings.

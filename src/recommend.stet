@@ -1,7 +1,8 @@
 // Chooses the setting to recommend.
 import ./cuts { Cut }
+import ./fit
 import ./mesh { Mesh }
-import ./plane { Margin, Rect, Setting, Span, Steps }
+import ./plane { Margin, Rect, Setting, Span, Steps, max_level }
 import ./region { Region }
 import ./safety
 
@@ -27,6 +28,25 @@ pub spec fn is_sound(chosen: Recommendation, log: [Cut], steps: Steps) -> Bool {
     and safety.stays_in_tested_area(log, chosen.setting, room)
 }
 
+// It keeps its margin and its room in power. No faster setting keeps that margin, and none as fast
+// has more room in power, or as much at a lower power.
+pub spec fn is_best(chosen: Recommendation, region: Region, steps: Steps) -> Bool {
+  Recommendation { setting, margin, power_room } = chosen
+  fit.keeps(region, steps, setting, margin)
+    and fit.keeps(region, steps, setting, Margin { ..margin, power: power_room })
+    and every other: Setting {
+      if fit.keeps(region, steps, other, margin) { other.speed <= setting.speed }
+    }
+    and every other: Setting {
+      every power: Span {
+        if other.speed == setting.speed
+            and fit.keeps(region, steps, other, Margin { ..margin, power }) {
+          power < power_room or (power == power_room and setting.power <= other.power)
+        }
+      }
+    }
+}
+
 fn Recommendation.passes_check(self, log: [Cut], mesh: Mesh, steps: Steps) -> Bool {
   claim if result { is_sound(self, log, steps) }
 
@@ -45,10 +65,13 @@ pub fn choose(
   steps: Steps,
 ) -> Recommendation? {
   claim if result is some(chosen) { chosen.margin == margin and is_sound(chosen, log, steps) }
+  claim if result is some(chosen) {
+    is_best(chosen, region, steps)
+  } else {
+    fit.none_keeps(region, steps, margin)
+  }
 
-  (setting, power_room) =
-    try fastest_with_most_room(region, margin, steps, mesh.bounds.scale().power)
-  chosen = Recommendation { setting, margin, power_room }
+  chosen = try fastest_with_most_room(region, margin, steps)
   if not chosen.passes_check(log, mesh, steps) {
     panic("the search chose a setting that isn't safe")
   }
@@ -56,33 +79,73 @@ pub fn choose(
   chosen
 }
 
-fn fastest_with_most_room(
-  region: Region,
-  margin: Margin,
-  steps: Steps,
-  power_span: Span,
-) -> (Setting, Span)? {
+fn fastest_with_most_room(region: Region, margin: Margin, steps: Steps) -> Recommendation? {
+  claim if result is some(chosen) {
+    chosen.margin == margin and is_best(chosen, region, steps)
+  } else {
+    fit.none_keeps(region, steps, margin)
+  }
+
   top_speed = (try region.fastest(margin, steps)).speed
-  room = last_where(margin.power, power_span, power => {
-    region.fit_at_speed(top_speed, Margin { ..margin, power }, steps) is not none
+  spec var too_much = max_level + 1
+  room = last_where(margin.power, max_level, power => {
+    invariant too_much >= 1
+    invariant every other: Setting {
+      if too_much <= max_level and other.speed == top_speed {
+        not fit.keeps(region, steps, other, Margin { ..margin, power: too_much })
+      }
+    }
+
+    fits = region.fit_at_speed(top_speed, Margin { ..margin, power }, steps) is not none
+    spec too_much = if fits { too_much } else { power }
+    fits
   })
 
   setting = region.fit_at_speed(top_speed, Margin { ..margin, power: room }, steps)
     else panic("that margin fits")
-  (setting, room)
+  proof fit.smaller_margins_fit(region, steps, margin)
+  proof fit.smaller_margins_fit(region, steps, Margin { ..margin, power: room + 1 })
+  Recommendation { setting, margin, power_room: room }
 }
 
 // Returns the widest margin that some setting keeps, among those no larger than `shape` and in its
 // proportions, rounded up to whole numbers.
 pub fn widest_margin(region: Region, shape: Margin, steps: Steps) -> Margin? {
-  if region.fastest(shrunk(shape, 1), steps) is none { return none }
-  size =
-    last_where(1, shape.longer(), tried => region.fastest(shrunk(shape, tried), steps) is not none)
+  claim (result is none) == fit.none_keeps(region, steps, Margin { speed: 1, power: 1 })
+  claim if result is some(widest) { fit.is_widest(region, steps, widest, shape) }
+
+  if not fits_somewhere(region, shrunk(shape, 1), steps) { return none }
+
+  spec var enough = 1, too_much = shape.longer() + 1
+  size = last_where(1, shape.longer(), tried => {
+    invariant 1 <= enough < too_much <= shape.longer() + 1
+    invariant not fit.none_keeps(region, steps, shrunk(shape, enough))
+    invariant too_much > shape.longer() or fit.none_keeps(region, steps, shrunk(shape, too_much))
+
+    fits = fits_somewhere(region, shrunk(shape, tried), steps)
+    spec enough = if fits { tried } else { enough }
+    spec too_much = if fits { too_much } else { tried }
+    fits
+  })
+
+  spec next = shrunk(shape, min(size + 1, shape.longer()))
+  proof fit.last_to_fit_is_widest(region, steps, shape, size, shrunk(shape, size), next)
   shrunk(shape, size)
+}
+
+fn fits_somewhere(region: Region, margin: Margin, steps: Steps) -> Bool {
+  claim result == not fit.none_keeps(region, steps, margin)
+
+  region.fastest(margin, steps) is not none
 }
 
 // Scales a margin so that its longer side has this size.
 fn shrunk(shape: Margin, size: Span) -> Margin {
+  require size <= shape.longer()
+
+  claim fit.is_scaled(result, shape, size)
+  claim if size == 1 { result == Margin { speed: 1, power: 1 } }
+
   Margin {
     speed: (shape.speed * size).ceil_div(shape.longer()),
     power: (shape.power * size).ceil_div(shape.longer()),

@@ -39,7 +39,7 @@ pub fn Region.fastest(self, margin: Margin, steps: Steps) -> Setting? {
 
 // The same, among the settings with one speed, which has to be on the machine's steps.
 pub fn Region.fit_at_speed(self, speed: Level, margin: Margin, steps: Steps) -> Setting? {
-  proved require speed % steps.speed == 0
+  require speed % steps.speed == 0
   claim if result is some(found) {
     found.speed == speed and fit.keeps(self, steps, found, margin)
   }
