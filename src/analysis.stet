@@ -81,6 +81,14 @@ pub fn analyze(log: [Cut], request: Request) -> Analysis {
   // It's the best setting there is, and there's only no recommendation if no setting fits.
   claim result.verdict.is_true_of(result.region, result.mesh.bounds, request)
 
+  // The region is the mesh's clean triangles, and no cut at a corner of one ever failed.
+  claim result.region.is_clean_part_of(result.mesh)
+  claim every corners in result.region.triangles {
+    every cut in log {
+      if corners.has(cut.setting) { cut.outcome == :clean }
+    }
+  }
+
   // Room is measured against exactly the ranges that were tested.
   claim every cut in log { result.mesh.bounds.has(cut.setting) }
   claim is_in_tested_ranges(log, result.mesh.bounds.low)

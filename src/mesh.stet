@@ -18,6 +18,10 @@ pub data Mesh {
 pub fn triangulate(tests: [Test]) -> Mesh {
   require tests.size > 0
   claim result.tests == tests
+  claim every corners in result.triangles {
+    every test in corners { tests.has(test) }
+  }
+
   claim result.bounds == Rect.around(tests.map(test => test.setting))
 
   bounds = Rect.around(tests.map(test => test.setting))

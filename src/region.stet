@@ -1,6 +1,6 @@
 // The dependable region, and the search for the fastest margin box that fits in it.
 import ./fit
-import ./mesh { Mesh }
+import ./mesh { Mesh, Triangle }
 import ./plane { Level, Margin, Rect, Setting, Span, Steps, is_in_triangle }
 
 part region_proof
@@ -9,9 +9,42 @@ part region_proof
 // begin anywhere between a clean test and a failed one, so no other triangle is trusted.
 pub data Region { triangles: List<[Setting; 3]>, outline: List<[Setting; 2]> }
 
+// It has every clean triangle of the mesh and no other, and every side with none of them beyond it.
+pub spec fn Region.is_clean_part_of(self, mesh: Mesh) -> Bool {
+  are_the_clean_ones(@triangles, mesh.triangles) and every side: [Setting; 2] {
+    @outline.has(side)
+      == (is_side(@triangles, side[0], side[1]) and not is_side(@triangles, side[1], side[0]))
+  }
+}
+
+spec fn are_the_clean_ones(triangles: [[Setting; 3]], all: [Triangle]) -> Bool {
+  triangles == all
+    .filter(corners => every test in corners { test.outcome == :clean })
+    .map(corners => settings_of(corners))
+}
+
+spec fn settings_of(corners: Triangle) -> [Setting; 3] {
+  [corners[0].setting, corners[1].setting, corners[2].setting]
+}
+
+spec fn is_side(triangles: [[Setting; 3]], from: Setting, to: Setting) -> Bool {
+  any corners in triangles {
+    (corners[0] == from and corners[1] == to)
+      or (corners[1] == from and corners[2] == to)
+      or (corners[2] == from and corners[0] == to)
+  }
+}
+
 pub fn dependable(mesh: Mesh) -> Region {
+  claim result.is_clean_part_of(mesh)
+
   var triangles = List<[Setting; 3]>(), sides = Set<(Setting, Setting)>()
-  for corners in mesh.triangles {
+  for done, corners in mesh.triangles {
+    invariant are_the_clean_ones(triangles, mesh.triangles[..done])
+    invariant every side: (Setting, Setting) {
+      sides.has(side) == is_side(triangles, side.0, side.1)
+    }
+
     if not corners.all(test => test.is_clean()) { continue }
     (a, b, c) = (corners[0].setting, corners[1].setting, corners[2].setting)
     triangles.push([a, b, c])
@@ -20,6 +53,13 @@ pub fn dependable(mesh: Mesh) -> Region {
 
   var outline = List<[Setting; 2]>()
   for (a, b) in sides {
+    invariant every side: [Setting; 2] {
+      outline.has(side)
+        == (sides.has((side[0], side[1]))
+          and not _rest.has((side[0], side[1]))
+          and not sides.has((side[1], side[0])))
+    }
+
     if not sides.has((b, a)) { outline.push([a, b]) }
   }
 
