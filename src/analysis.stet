@@ -8,6 +8,8 @@ import ./region as regions { Region }
 import ./suggest { Suggestion }
 import ./survey
 
+part analysis_proof
+
 // With no margin, the request is for the setting with the most room for error.
 pub data Request { margin: Margin?, steps: Steps = Steps {}, suggestions: Size = 5 }
 
