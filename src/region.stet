@@ -1,7 +1,7 @@
 // The dependable region, and the search for the fastest margin box that fits in it.
 import ./fit
 import ./mesh { Mesh, Triangle }
-import ./plane { Level, Margin, Rect, Setting, Span, Steps, is_in_triangle }
+import ./plane { Level, Margin, Rect, Scale, Setting, Span, Steps, is_in_triangle }
 
 part region_proof
 
@@ -123,7 +123,7 @@ fn Region.search(self, settings: Rect, margin: Margin, steps: Steps) -> Setting?
     if block.nearby.triangles.is_empty() { continue }
     if block.nearby.outline.is_empty() and block.nearby.has(block.best()) { return block.best() }
     if block.settings.low == block.settings.high or block.is_ruled_out(margin) { continue }
-    [first, second] = halves(block.settings, steps)
+    [first, second] = halves(block.settings, settings.scale(), steps)
     queue.push(block.nearby.block(first, margin), is_more_promising)
     queue.push(block.nearby.block(second, margin), is_more_promising)
   }
@@ -240,8 +240,10 @@ fn crosses_box(side: [Setting; 2], center: Setting, margin: Margin) -> Bool {
   box.overlaps(side)
 }
 
-// Splits two or more settings across the axis that has more steps.
-fn halves(settings: Rect, steps: Steps) -> [Rect; 2] {
+// Splits two or more settings across the axis that's longer on this scale. Going by the number of
+// steps would slice a fine axis into strips as wide as a coarse one, which no single side rules
+// out.
+fn halves(settings: Rect, scale: Scale, steps: Steps) -> [Rect; 2] {
   proved require is_aligned(settings, steps) and settings.low != settings.high
   claim is_aligned(result[0], steps) and encloses(settings, result[0])
   claim is_aligned(result[1], steps) and encloses(settings, result[1])
@@ -254,7 +256,7 @@ fn halves(settings: Rect, steps: Steps) -> [Rect; 2] {
   Rect { low, high } = settings
   across = (high.speed - low.speed) / steps.speed
   up = (high.power - low.power) / steps.power
-  if across >= up {
+  if (high.speed - low.speed) * scale.power >= (high.power - low.power) * scale.speed {
     speed = low.speed + across / 2 * steps.speed
     proof splits_between_steps(low.speed, high.speed, steps.speed, speed)
     [

@@ -15,6 +15,17 @@ CSV
 timeout 20 "$PROGRAM" thin.csv --speed-margin 1 --power-margin 1 -o thin.svg > report
 grep -qx 'Recommended: speed 999997, power 999997' report
 
+# A million steps of power, and only a few of speed.
+cat > lopsided.csv <<CSV
+speed,power,outcome
+0,0,clean
+3,0,clean
+9,1000000,clean
+12,1000000,clean
+CSV
+timeout 5 "$PROGRAM" lopsided.csv -o lopsided.svg > report
+grep -qx 'Recommended: speed 10, power 944444' report
+
 # 40,401 cuts on a grid, of which those from 200,000 to 600,000 on both axes are clean.
 awk 'BEGIN {
   print "speed,power,outcome"
