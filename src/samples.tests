@@ -1,8 +1,9 @@
-// Small logs for the tests. They use few speeds and powers, so that cuts often share a setting, a
-// line or a circle.
+// Logs for the tests. Most use few speeds and powers, so that cuts often share a setting, a line or
+// a circle.
 import random
+import ./analysis { Request }
 import ./cuts { Cut, Outcome }
-import ./plane { Level, Setting }
+import ./plane { Level, Margin, Setting, Span, Steps }
 
 pub type Small = Int where 0 <= it <= 5
 pub data Row { speed: Small, power: Small, outcome: Outcome }
@@ -50,4 +51,48 @@ pub fn random_log(seed: u64) -> List<Cut> {
   }
 
   log
+}
+
+// One axis of a job. Its cuts are `spacing` apart, and needn't be on the machine's steps.
+data Axis { low: Level, span: Span, spacing: Span, step: Span, margin: Span }
+
+fn random_axis(edit rng: random.Rng, is_grid: Bool) -> Axis {
+  span = [12, 60, 5000, 1_000_000][rng.below(4)]
+  Axis {
+    low: [0, rng.between(0, 1_000_000 - span), 1_000_000 - span][rng.below(3)],
+    span,
+    spacing: if is_grid { span / 4 } else { 1 },
+    step: if rng.chance(0.3) { 1 } else { span.ceil_div(rng.between(2, 16)) },
+    margin: rng.between(1, span / 4),
+  }
+}
+
+fn Axis.random_level(self, edit rng: random.Rng) -> Level {
+  @low + rng.between(0, @span / @spacing) * @spacing
+}
+
+// A log and a request. Each axis has its own range, from a dozen units at either limit to all
+// 1,000,000, and its own step, which may be 1 or half of that range.
+pub fn random_job(seed: u64) -> (List<Cut>, Request) {
+  var rng = random.new(seed), log = List<Cut>()
+  is_grid = rng.chance(0.5)
+  speed = random_axis(edit rng, is_grid)
+  power = random_axis(edit rng, is_grid)
+  clean_share = [0.4, 0.8, 0.9][rng.below(3)]
+  for _ in 0..rng.between(1, 30) {
+    outcome = if rng.chance(clean_share) { Outcome.clean } else { Outcome.all[rng.between(1, 3)] }
+    log.push(cut_at(speed.random_level(edit rng), power.random_level(edit rng), outcome))
+  }
+
+  request = Request {
+    margin: if rng.chance(0.6) {
+      Margin { speed: speed.margin, power: power.margin }
+    } else {
+      none
+    },
+    steps: Steps { speed: speed.step, power: power.step },
+    suggestions: [0, 1, 5, 12, 1000][rng.below(5)],
+  }
+
+  (log, request)
 }
