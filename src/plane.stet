@@ -98,7 +98,8 @@ pub fn Rect.grown(self, margin: Margin) -> Rect {
 
 // Whether the rectangle's inside meets a segment, or a triangle that runs counterclockwise. Just
 // touching doesn't count. Convex shapes miss each other only if a side of one separates them.
-pub fn Rect.overlaps(self, shape: [Setting]) -> Bool {
+// The search spends much of its time here, and is a third slower unless this is inline.
+pub inline fn Rect.overlaps(self, shape: [Setting]) -> Bool {
   claim result == @meets(shape)
 
   extent = Rect.around(shape)
