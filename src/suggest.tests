@@ -1,6 +1,7 @@
 import ./cuts { Cut }
 import ./mesh as meshes
-import ./samples { at, cut_at, grid, random_log }
+import ./samples { at, cut_at, grid, random_job, random_log }
+import ./suggest_model
 import ./survey
 
 fn settings_for(log: [Cut], count: Size, steps: Steps = Steps {}) -> List<Setting> {
@@ -39,22 +40,41 @@ test "a coarse step doesn't suggest a setting far from the boundary" {
   expect settings_for(log, 5, Steps { speed: 50 }) == [at(150, 0)]
 }
 
-test "suggestions are new, on steps, in range, and each the least certain left" (seed: u16) {
-  log = random_log(seed)
-  mesh = meshes.triangulate(survey.merge(log))
-  steps = Steps { speed: 1 + seed % 3, power: 1 + seed / 3 % 2 }
-  var taken = log.map(cut => cut.setting)
-  for next in further_tests(mesh, steps, 6) {
-    expect not taken.has(next.setting)
-      and steps.allow(next.setting)
-      and mesh.bounds.has(next.setting)
-    gap = gap_around(next.setting, taken, mesh.bounds.scale())
-    for other in candidates(mesh, steps) {
-      other_gap = gap_around(other.suggestion.setting, taken, mesh.bounds.scale())
-      expect other_gap == 0
-        or (other.suggestion.between.0 == :clean, other_gap) <= (next.between.0 == :clean, gap)
-    }
+test "of equally uncertain places, the faster comes first, and then the lower power" {
+  expect settings_for(grid(["rcr"]), 5) == [at(15, 0), at(5, 0)]
+  expect settings_for(grid(["r", "c", "r"]), 5) == [at(0, 5), at(0, 15)]
+}
 
-    taken.push(next.setting)
+// Returns how many suggestions there were, once the model has agreed with them all.
+fn judged(log: [Cut], steps: Steps, count: Size) -> Size {
+  mesh = meshes.triangulate(survey.merge(log))
+  found = further_tests(mesh, steps, count)
+  expected = suggest_model.turns(log, mesh.edges, steps, count)
+  expect found.map(next => next.setting) == expected.map(winners => winners[0].setting)
+  for turn, next in found { expect expected[turn].has(next) }
+
+  found.size
+}
+
+test "the model makes the same suggestions among crowded tests" (seed: u16) {
+  _ = judged(random_log(seed), Steps { speed: 1 + seed % 3, power: 1 + seed / 3 % 2 }, 6)
+}
+
+test "the model makes the same suggestions on any range and steps" (seed: u32) {
+  set_time_limit(120s)
+  (log, request) = random_job(seed)
+  _ = judged(log, request.steps, request.suggestions)
+}
+
+test "the model agrees whether or not the places to test run out" {
+  set_time_limit(120s)
+  var full = 0, short = 0
+  for seed in 0..200 {
+    (log, request) = random_job(u64(seed))
+    made = judged(log, request.steps, request.suggestions)
+    if made == 0 { continue }
+    if made == request.suggestions { full += 1 } else { short += 1 }
   }
+
+  expect full >= 40 and short >= 40
 }
