@@ -1,7 +1,8 @@
 import ./analysis as analyses { Request }
 import ./cuts { Cut }
-import ./plane { Margin }
-import ./samples { cut_at, grid }
+import ./drawing { is_at, joins, shapes, symbols }
+import ./plane { Margin, Setting }
+import ./samples { at, cut_at, grid, random_job }
 
 const labels = Labels { title: "Steel", speed: "Speed", power: "Power" }
 
@@ -48,4 +49,99 @@ test "any log is drawn with finite numbers" (first: Cut, rest: List<Cut>) {
   set_time_limit(120s)
   picture = plot_of([first] + rest).lower_ascii().replace("unfinished", "")
   expect not picture.contains("nan") and not picture.contains("inf")
+}
+
+fn expect_shapes(drawn: [List<drawing.Spot>], expected: [List<Setting>], log: [Cut]) {
+  expect drawn.size == expected.size
+  for settings in expected { expect drawn.any(shape => joins(shape, settings, log)) }
+}
+
+fn ring(corners: [Setting]) -> List<List<Setting>> {
+  List.filled_by(corners.size, i => [corners[i], corners[(i + 1) % corners.size]])
+}
+
+test "the outline runs around the clean tests, and around a failure among them" {
+  log = grid(["c...c..u", "..c.....", ".crcc...", "..c.....", "c...c..u"])
+  around = ring([at(0, 0), at(40, 0), at(40, 20), at(40, 40), at(0, 40)])
+  hole = ring([at(20, 10), at(30, 20), at(20, 30), at(10, 20)])
+  expect_shapes(shapes(plot_of(log), `id="dependable"`), around + hole, log)
+}
+
+test "the clean triangles are filled, and outlined wherever just one has an edge" (seed: u32) {
+  set_time_limit(120s)
+  (log, request) = random_job(seed)
+  found = analyses.analyze(log, request)
+  picture = svg(found, labels)
+  failed = log.filter(cut => cut.outcome != :clean).map(cut => cut.setting)
+  clean = found.mesh.triangles
+    .map(corners => corners.map(test => test.setting))
+    .filter(corners => not corners.any(corner => failed.has(corner)))
+  expect_shapes(shapes(picture, "fill=\"{dependable_tint}\""), clean, log)
+
+  var outline = List<List<Setting>>()
+  for (a, b) in found.mesh.edges {
+    if clean.count(corners => corners.has(a.setting) and corners.has(b.setting)) == 1 {
+      outline.push([a.setting, b.setting])
+    }
+  }
+
+  expect_shapes(shapes(picture, `id="dependable"`), outline, log)
+}
+
+test "each test is marked at its setting, in its own outcome's shade and no other" {
+  log = grid(["nncr", "nccu", "ccru"]) + [cut_at(10, 10, :burred)]
+  picture = plot_of(log)
+  for cut in grid(["nncr", "nrcu", "ccru"]) {
+    Cut { setting, outcome } = cut
+    ring_if_erratic: Html = if setting == at(10, 10) { erratic_ring() } else { "" }
+    symbol: Html = "<title>speed {setting.speed}, power {setting.power}: {outcome.name}</title>{ring_if_erratic}{mark(outcome)}"
+    expect joins(symbols(picture, symbol.text()), [setting], log)
+    for shade in Outcome.all {
+      corners = shapes(picture, "region {shade.name}").flat_map(shape => shape)
+      expect corners.any(spot => is_at(spot, setting, log)) == (shade == outcome)
+      expect shapes(picture, style(shade).tint) == shapes(picture, "region {shade.name}")
+    }
+  }
+}
+
+test "the star, its box and each number are at their settings, on any range" (seed: u32) {
+  set_time_limit(120s)
+  (log, request) = random_job(seed)
+  found = analyses.analyze(log, request)
+  picture = svg(found, labels)
+  for index, next in found.suggestions {
+    expect joins(symbols(picture, "fill=\"{suggestion_ink}\">{index + 1}<"), [next.setting], log)
+  }
+
+  (stars, boxes) = (symbols(picture, star().text()), shapes(picture, "margin-box"))
+  Recommendation { setting, margin, .. } = found.verdict.recommendation() else {
+    expect stars.is_empty() and boxes.is_empty()
+    return
+  }
+
+  expect joins(stars, [setting], log)
+  expect boxes.size == 1 and boxes[0].size == 4
+  for i, (across, up) in [(-1, -1), (1, -1), (1, 1), (-1, 1)] {
+    corner = at(setting.speed + across * margin.speed, setting.power + up * margin.power)
+    expect is_at(boxes[0][i], corner, log)
+  }
+}
+
+test "each axis has its own name, and its numbers are at their levels" {
+  picture = plot_of([cut_at(1000, 20, :clean), cut_at(3000, 60, :burned)])
+  expect picture.contains("<text x='113.1' y='645' text-anchor='middle'>1000<")
+  expect picture.contains("<text x='694.9' y='645' text-anchor='middle'>3000<")
+  expect picture.contains("y='599.5' dy='4' text-anchor='end'>20<")
+  expect picture.contains("y='108.5' dy='4' text-anchor='end'>60<")
+  expect picture.contains(`y="670">Speed<`) and picture.contains(`rotate(-90)">Power<`)
+}
+
+test "the legend lists the first eight suggestions, and the plot has them all" {
+  picture = plot_of(grid(["crcrcrcrcrc"]), Request { margin: none, suggestions: 10 })
+  for number in 1..=10 {
+    is_listed = number <= 8
+    expect picture.count(badge(number).text()) == if is_listed { 2 } else { 1 }
+    row = "{badge(number).text()}<text x='24' y='4'>speed {105 - 10 * number}, power 0<"
+    expect picture.contains(row) == is_listed
+  }
 }
