@@ -14,6 +14,14 @@ test "a spreadsheet's export is read, whatever its case, separator and other col
   expect parse(text) == [Cut { setting: Setting { speed: 1200, power: 80 }, outcome: :burred }]
 }
 
+test "each separator is read, and a row is only skipped if all of it is blank" {
+  separator = each(",", ";", "\t", "|")
+  text = "speed,power,outcome\n1,2,clean\n\n , ,\n3,4,burned\n"
+  expect parse(text.replace(",", separator)).map(cut => cut.outcome) == [:clean, :burned]
+  expect complaint((text + ",,burned\n").replace(",", separator))
+    == "line 6: the speed should be a whole number from 0 to 1000000, not ''"
+}
+
 test "a number has to be whole and in range" {
   cell = each("12.5", "-1", "1000001", "99999999999999999999", "fast", "")
   expect complaint("speed,power,outcome\n1,1,clean\n{cell},1,clean\n")

@@ -1,5 +1,6 @@
 // These tests run the real main on a simulated machine.
 import server/scenarios { CommandResult, read_file, run_command }
+import ./samples { random_job }
 
 const square = """
   speed,power,outcome
@@ -176,5 +177,67 @@ test "the README's example" with scenarios {
       """
     options = "--speed-margin 200 --power-margin 100 --speed-step 50 --power-step 50 --suggest 3"
     expect run_command("- {options} -o window.svg", input: mild_steel) == CommandResult { stdout }
+  })
+}
+
+fn command_line(request: Request) -> Text {
+  var line = "--speed-step {request.steps.speed} --power-step {request.steps.power}"
+  if request.margin is some(margin) {
+    line += " --speed-margin {margin.speed} --power-margin {margin.power}"
+  }
+
+  line + " --suggest {request.suggestions}"
+}
+
+// The numbers that the report should give after its first paragraph, in order.
+fn numbers_to_report(found: Analysis) -> List<Int> {
+  var numbers = List<Int>()
+  if found.verdict.recommendation() is some(chosen) {
+    (speed, power, margin) = (chosen.setting.speed, chosen.setting.power, chosen.margin)
+    numbers.extend([speed, power, margin.speed, margin.power])
+    numbers.extend([speed - margin.speed, speed + margin.speed])
+    numbers.extend([power - margin.power, power + margin.power])
+    if chosen.power_room != margin.power { numbers.push(chosen.power_room) }
+  }
+
+  if found.verdict is :too_wide(requested, widest) {
+    numbers.extend([requested.speed, requested.power, widest.speed, widest.power])
+  }
+
+  for index, next in found.suggestions {
+    numbers.extend([index + 1, next.setting.speed, next.setting.power])
+  }
+
+  numbers
+}
+
+// The proofs begin after the log and the options are read, and end before anything is printed.
+test "the command prints the numbers that were proved" (seed: u32) with scenarios {
+  set_time_limit(120s)
+  (log, request) = random_job(seed)
+  found = analysis.analyze(log, request)
+  rows = log.map(cut => "{cut.outcome.name},{cut.setting.power},{cut.setting.speed}\n")
+  with_tool(() => {
+    ran = run_saving("- {command_line(request)}", input: "outcome,power,speed\n" + rows.join(""))
+    expect ran.exit_code == if found.verdict is :fastest(_) | :roomiest(_) { 0 } else { 1 }
+    advice = ran.stdout.cut_text("\n\n").1 else panic("there's a verdict")
+    words = advice.replace("±", "").replace(",", "").replace(".", "")
+    expect words.words().filter_map(word => word.to_int()) == numbers_to_report(found)
+  })
+}
+
+test "each label goes on its own axis" with scenarios {
+  with_tool(() => {
+    picture = run_command("cuts.csv --speed-label Feed --power-label Watts").stdout
+    expect picture.contains(`y="670">Feed<`) and picture.contains(`rotate(-90)">Watts<`)
+  })
+}
+
+test "a note that isn't UTF-8 doesn't lose its row" with scenarios {
+  with_tool(() => {
+    var input = copy "speed,power,outcome,note\n5,5,burned,90".bytes
+    input.push(0xb0)
+    expect run_command("-", input: input).stderr
+      .starts_with("1 cut at 1 setting: 0 clean, 0 burred, 1 burned")
   })
 }
