@@ -38,8 +38,10 @@ fn Options.labels(self) -> Labels {
   Labels { title: @title, speed: @speed_label, power: @power_label }
 }
 
-fn Options.would_overwrite_log(self) -> Bool {
-  @file.path() is some(log) and @out is some(out) and io.is_same_file(log, out.path())
+fn Options.refuse_to_overwrite(self, log: io.Stat?) {
+  if log is some(input) and @out is some(out) and io.stat(out.path()) is some(output) {
+    if input.is_same_file(output) { fail BadLog { message: "--out is the log of test cuts" } }
+  }
 }
 
 table Exit    | code: u8 {
@@ -49,12 +51,22 @@ table Exit    | code: u8 {
   lost_output | 3
 }
 
-fn read_cuts(options: Options) -> List<Cut> {
-  bytes = io.reader_or_stdin(options.file.path()).read_all()
-  if options.would_overwrite_log() { fail BadLog { message: "--out is the log of test cuts" } }
+fn read_log(options: Options) -> List<u8> {
+  if options.file.path() is some(path) {
+    bytes = io.reader(path).read_all()
+    options.refuse_to_overwrite(io.stat(path))
+    return bytes
+  }
 
+  // After `< cuts.csv`, standard input is a file that --out could name too.
+  file = io.open_stdin() else return io.read_stdin()
+  options.refuse_to_overwrite(file.stat())
+  file.read_all()
+}
+
+fn read_cuts(options: Options) -> List<Cut> {
   // An older spreadsheet's notes may not be UTF-8, but the columns that matter are ASCII.
-  cuts.parse(bytes.utf8_lossy())
+  cuts.parse(read_log(options).utf8_lossy())
 }
 
 fn write_results(found: Analysis, options: Options) {

@@ -22,4 +22,8 @@ grep -qx 'Recommended: speed 25, power 5' err
 expect_exit 1 cuts.csv --speed-margin 11 --power-margin 11
 expect_exit 2 missing.csv
 expect_exit 2 cuts.csv -o cuts.csv
+expect_exit 2 - -o cuts.csv < cuts.csv
+grep -qx 'process-window: --out is the log of test cuts' err
+expect_exit 0 - -o plot.svg < cuts.csv
+cat cuts.csv | expect_exit 0 - -o plot.svg
 expect_exit 3 cuts.csv -o missing/plot.svg
