@@ -126,6 +126,11 @@ pub fn analyze(log: [Cut], request: Request) -> Analysis {
     }
   }
 
+  // Nor do they make up a cut, or a failure that would shrink the region.
+  claim every test in result.mesh.tests {
+    any cut in log { cut.setting == test.setting and cut.outcome == test.outcome }
+  }
+
   mesh = meshes.triangulate(survey.merge(log))
   region = regions.dependable(mesh)
   verdict = decide(log, mesh, region, request)
