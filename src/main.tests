@@ -113,6 +113,14 @@ test "a setting that passed and failed is named, and counts as failed" with scen
   })
 }
 
+test "the report names a setting that passed and failed, whichever way it failed" with scenarios {
+  failure = each("burred", "burned", "unfinished")
+  with_tool(() => {
+    expect run_saving("-", input: square + "\n300,50,{failure}").stdout
+      .contains("  speed 300, power 50 passed and failed, so it counts as {failure}\n")
+  })
+}
+
 test "a missing or bad log is refused" with scenarios {
   with_tool(() => {
     expect run_saving("x {margins}") == refusal("\"x\": no such file or folder")

@@ -66,6 +66,11 @@ test "two failures across a cell are joined" {
   expect mesh_of(grid(["rc", "cn"])).joins(at(0, 10), at(10, 0))
 }
 
+test "in a cell of failures, the two that are alike are joined" {
+  expect mesh_of(grid(["nr", "ru"])).joins(at(0, 0), at(10, 10))
+  expect mesh_of(grid(["rn", "ur"])).joins(at(0, 10), at(10, 0))
+}
+
 test "tests on a line have edges and no triangles" {
   mesh = mesh_of(grid(["ccr"]))
   expect mesh.triangles.is_empty()

@@ -33,6 +33,11 @@ test "the star, its box and the numbers are drawn at their settings" {
   expect picture.contains(`id="dependable"`) and picture.contains(">speed 15, power 5<")
 }
 
+test "the headline gives the margin of the box that's drawn, and not the extra room in power" {
+  expect plot_of(grid(["cc", "cc"]), Request { margin: Margin { speed: 2, power: 1 } })
+    .contains(">Recommended: speed 8, power 5, with a margin of ±2 speed and ±1 power<")
+}
+
 test "with no recommendation there's no star or box" {
   picture = plot_of(grid(["ccu", "ccu"]), Request { margin: Margin { speed: 6, power: 5 } })
   expect picture.contains("keeps ±6 speed and ±5 power.")

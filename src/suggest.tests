@@ -60,6 +60,16 @@ test "the model makes the same suggestions among crowded tests" (seed: u16) {
   _ = judged(random_log(seed), Steps { speed: 1 + seed % 3, power: 1 + seed / 3 % 2 }, 6)
 }
 
+test "the model makes the same suggestions where distances tie" {
+  steps = Steps { speed: each(1..=5), power: each(1..=5) }
+  frame = [cut_at(1, 1, :clean), cut_at(6, 6, :clean)]
+  for speed in 1..=6 {
+    for power in 1..=6 {
+      _ = judged(frame + [cut_at(speed, power, :burred)], steps, 99)
+    }
+  }
+}
+
 test "the model makes the same suggestions on any range and steps" (seed: u32) {
   set_time_limit(120s)
   (log, request) = random_job(seed)
