@@ -7,12 +7,10 @@ pub proof fn row_order_is_ignored(a: [Cut], b: [Cut], request: Request) {
   claim analyze(a, request) == analyze(b, request)
 
   permutation_size(a, b)
-  permutation_has_same_items(a, b)
   survey.same_rows_merge_alike(a, b)
   (first, second) = (analyze(a, request), analyze(b, request))
   prove first.mesh == second.mesh
   prove first.region == second.region
-  prove first.suggestions == second.suggestions
   log_is_only_checked(a, b, first.mesh, first.region, request)
   prove first.verdict == second.verdict
 }

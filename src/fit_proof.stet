@@ -78,14 +78,10 @@ proof fn room_is_size(scaled: Margin, shape: Margin, size: Int) {
       margin.speed >= scaled.speed and margin.power >= scaled.power
     }
   } by {
-    share_is_at_least(margin.speed, shape.speed, shape.longer(), size)
+    // Room is the smaller of two shares, so each of them is at least that size.
     share_is_at_least(margin.power, shape.power, shape.longer(), size)
+    share_is_at_least(margin.speed, shape.speed, shape.longer(), size)
   }
-
-  share_is_at_least(scaled.speed, shape.speed, shape.longer(), size)
-  share_is_at_least(scaled.power, shape.power, shape.longer(), size)
-  share_is_at_least(scaled.speed, shape.speed, shape.longer(), size + 1)
-  share_is_at_least(scaled.power, shape.power, shape.longer(), size + 1)
 }
 
 proof fn share_is_at_least(length: Span, side: Span, whole: Span, size: Int) {
@@ -171,13 +167,13 @@ proof fn cutter_is_near(
 }
 
 // A side that overlaps a single setting's margin box cuts through it.
-pub proof fn overlap_cuts(side: [Setting; 2], setting: Setting, margin: Margin, box: Rect) {
+proof fn overlap_cuts(side: [Setting; 2], setting: Setting, margin: Margin, box: Rect) {
   require is_grown(box, Rect.at(setting), margin)
   claim if box.meets(side) { cuts_through(side, setting, margin) }
 
+  // The box has a corner on each side of the line.
   corners_are_in_reach(side[0], side[1], box, setting, margin)
   corners_are_in_reach(side[1], side[0], box, setting, margin)
-  reversed(side[0], side[1], setting, margin)
 }
 
 proof fn cuts_whole_block(side: [Setting; 2], block: Rect, margin: Margin, setting: Setting) {
@@ -189,8 +185,6 @@ proof fn cuts_whole_block(side: [Setting; 2], block: Rect, margin: Margin, setti
   prove cuts_through(side, corners[2], margin) and cuts_through(side, corners[3], margin)
   corner_is_farthest(side[0], side[1], block, setting)
   corner_is_farthest(side[1], side[0], block, setting)
-  reversed(side[0], side[1], setting, margin)
-  reversed(side[0], side[1], leftmost(side[1], side[0], block), margin)
 }
 
 // The corner that's farthest to the left of the line from a to b.
@@ -210,8 +204,6 @@ proof fn corner_is_left(a: Setting, b: Setting, rect: Rect, setting: Setting, ma
   require rect.low.speed + margin.speed <= setting.speed <= rect.high.speed - margin.speed
   require rect.low.power + margin.power <= setting.power <= rect.high.power - margin.power
   claim if leftness(a, b, setting) + reach(a, b, margin) > 0 { rect.is_partly_left(a, b) }
-
-  prove leftness(a, b, leftmost(a, b, rect)) >= leftness(a, b, setting) + reach(a, b, margin)
 }
 
 proof fn corners_are_in_reach(a: Setting, b: Setting, box: Rect, setting: Setting, margin: Margin) {

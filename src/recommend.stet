@@ -89,7 +89,6 @@ fn fastest_with_most_room(region: Region, margin: Margin, steps: Steps) -> Recom
   top_speed = (try region.fastest(margin, steps)).speed
   spec var too_much = max_level + 1
   room = last_where(margin.power, max_level, power => {
-    invariant too_much >= 1
     invariant every other: Setting {
       if too_much <= max_level and other.speed == top_speed {
         not fit.keeps(region, steps, other, Margin { ..margin, power: too_much })
@@ -104,6 +103,8 @@ fn fastest_with_most_room(region: Region, margin: Margin, steps: Steps) -> Recom
   setting = region.fit_at_speed(top_speed, Margin { ..margin, power: room }, steps)
     else panic("that margin fits")
   proof fit.smaller_margins_fit(region, steps, margin)
+
+  // One more unit of room doesn't fit at this speed, so no larger amount does.
   proof fit.smaller_margins_fit(region, steps, Margin { ..margin, power: room + 1 })
   Recommendation { setting, margin, power_room: room }
 }
@@ -118,9 +119,13 @@ pub fn widest_margin(region: Region, shape: Margin, steps: Steps) -> Margin? {
 
   spec var enough = 1, too_much = shape.longer() + 1
   size = last_where(1, shape.longer(), tried => {
-    invariant 1 <= enough < too_much <= shape.longer() + 1
-    invariant not fit.none_keeps(region, steps, shrunk(shape, enough))
-    invariant too_much > shape.longer() or fit.none_keeps(region, steps, shrunk(shape, too_much))
+    // The bisection closes in between a size that fits and one that doesn't.
+    invariant 1 <= enough <= shape.longer()
+      and not fit.none_keeps(region, steps, shrunk(shape, enough))
+
+    // At first, no size is known to be too much.
+    invariant too_much > shape.longer()
+      or (too_much >= 1 and fit.none_keeps(region, steps, shrunk(shape, too_much)))
 
     fits = fits_somewhere(region, shrunk(shape, tried), steps)
     spec enough = if fits { tried } else { enough }

@@ -235,9 +235,7 @@ fn Block.is_ruled_out(self, margin: Margin) -> Bool {
 fn crosses_box(side: [Setting; 2], center: Setting, margin: Margin) -> Bool {
   claim if result { fit.cuts_through(side, center, margin) }
 
-  box = Rect.at(center).grown(margin)
-  proof fit.overlap_cuts(side, center, margin, box)
-  box.overlaps(side)
+  Rect.at(center).grown(margin).overlaps(side)
 }
 
 // Splits two or more settings across the axis that's longer on this scale. Going by the number of
@@ -265,6 +263,8 @@ fn halves(settings: Rect, scale: Scale, steps: Steps) -> [Rect; 2] {
     ]
   } else {
     power = low.power + up / 2 * steps.power
+
+    // As with speed, no step falls between the halves.
     proof splits_between_steps(low.power, high.power, steps.power, power)
     [
       Rect { low, high: Setting { ..high, power } },

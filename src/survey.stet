@@ -96,8 +96,9 @@ pub proof fn same_rows_merge_alike(a: [Cut], b: [Cut]) {
   require every cut in b { a.has(cut) }
   claim merge(a) == merge(b)
 
-  has_the_same_tests(a, b)
+  // Each list has all of the other's tests, and both are sorted.
   has_the_same_tests(b, a)
+  has_the_same_tests(a, b)
   same_members_sorted(merge(a), merge(b), comes_before)
 }
 
@@ -105,20 +106,4 @@ proof fn has_the_same_tests(a: [Cut], b: [Cut]) {
   require every cut in a { b.has(cut) }
   require every cut in b { a.has(cut) }
   claim every test in merge(a) { merge(b).has(test) }
-
-  prove every test in merge(a) {
-    any other in merge(b) { other.setting == test.setting }
-  }
-
-  prove every test in merge(a) {
-    every other in merge(b) {
-      if other.setting == test.setting { other.outcome == test.outcome }
-    }
-  }
-
-  prove every test in merge(a) {
-    every other in merge(b) {
-      if other.setting == test.setting { other == test }
-    }
-  }
 }
