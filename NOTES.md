@@ -12,10 +12,12 @@
 
 ## Rules that must always hold
 1. The recommended setting's margin box never contains a failed test, even on its edge.
-2. That box never reaches outside the tested area.
+2. That box never reaches outside the tested area. This rule and the first also hold for the room in
+   power that the report gives.
 3. A setting that both passed and failed counts as failed.
 4. Suggested tests and the recommended setting fall on the machine's whole-number steps.
-5. A suggested test never repeats an existing test, or another suggestion.
+5. A suggested test never repeats an existing test, or another suggestion, and there are never more
+   than were asked for.
 6. No faster setting keeps the margin, and if any setting keeps it, one is recommended.
 7. The order of the rows never changes the answer.
 
@@ -34,8 +36,9 @@
 - If the margin doesn't fit, nothing is recommended. The report gives the widest that does fit, in
   the same proportions.
 - Tests that all lie on one line are plotted and get suggestions, but have no dependable region.
-- A suggestion lies near the middle of two neighboring tests that differ. Those beside a clean test
-  come first, then those farthest from any test or earlier suggestion, then the faster.
+- A suggestion is less than a step, on each axis, from the middle of two neighboring tests that
+  differ, and is nearer to both than they are to each other. Those beside a clean test come first,
+  then those farthest from any test or earlier suggestion, then the faster, then the lower power.
 - Suggestions stay within the tested ranges of speed and power, as the machine's limits are unknown.
   There may be fewer than were asked for, and there are none if every test had the same outcome.
 - The legend lists the first eight suggestions. The plot and the report have them all.
