@@ -46,3 +46,15 @@ test "a damaged log is read or refused, and never crashes" (position: u8, byte: 
   log[Int(position) % log.size] = byte
   _ = complaint(log.utf8_lossy())
 }
+
+test "ditto marks in a column of notes don't hide the failed cut between them" {
+  text = """
+    speed,power,outcome,note
+    0,0,clean,new nozzle
+    40,0,clean,"
+    20,20,burned,"
+    0,40,clean,
+    """
+  expect complaint(text)
+    == "line 3: a quote there runs on over another cut; close it, or put the note on one line"
+}
