@@ -1,3 +1,6 @@
+import random
+import ./samples { random_log }
+
 fn complaint(text: Str) -> Text {
   _ = parse(text) catch e { return e.message }
   "accepted"
@@ -57,4 +60,55 @@ test "ditto marks in a column of notes don't hide the failed cut between them" {
     """
   expect complaint(text)
     == "line 3: a quote there runs on over another cut; close it, or put the note on one line"
+}
+
+fn random_cell(edit rng: random.Rng, column: Str, cut: Cut, notes: [Text]) -> Text {
+  match column {
+    "speed" => "{cut.setting.speed}"
+    "power" => "{cut.setting.power}"
+    "outcome" => cut.outcome.name
+    else => notes[rng.below(notes.size)]
+  }
+}
+
+// A few cuts, and a log of them. Its columns are in any order, and the others hold these notes.
+fn log_with_notes(seed: u64, other_columns: [Text], notes: [Text]) -> (List<Cut>, Text) {
+  var rng = random.new(seed), columns: List<Text> = ["speed", "power", "outcome"]
+  columns.extend(other_columns.first_items(rng.between(1, other_columns.size)))
+  rng.shuffle(edit columns)
+
+  cuts = copy random_log(seed).first_items(rng.between(1, 5))
+  var rows: List<List<Text>> = [columns]
+  for cut in cuts {
+    rows.push(columns.map(name => random_cell(edit rng, name, cut, notes)))
+  }
+
+  separator = [",", ";", "\t", "|"][rng.below(4)]
+  (cuts, rows.map(cells => cells.join(separator) + "\n").join(""))
+}
+
+test "whatever quotes are typed in the notes, every cut is read or the log is refused" {
+  set_time_limit(120s)
+  notes: List<Text> = ["", "ok", "3", `"`, `"`, ` "`, `"rough`, `1/4"`, `"rough"`]
+  var accepted = 0
+  for seed in 0..20_000 {
+    (cuts, text) = log_with_notes(u64(seed), ["note", "gas", "nozzle", `"by`], notes)
+    found = parse(text) catch _ { continue }
+    expect (text, found) == (text, cuts)
+    accepted += 1
+  }
+
+  expect accepted > 500
+}
+
+test "a quoted note may run over several lines" (seed: u32) {
+  notes: List<Text> = [
+    "3",
+    "\"clean\nbut slow\"",
+    "\"rough, dull; thin\r\nsee \"\"photo\"\"\"",
+    "\"1\n2\n3\"",
+  ]
+
+  (cuts, text) = log_with_notes(seed, ["note", "\"gas\n(bar)\"", "nozzle"], notes)
+  expect parse(text) == cuts
 }
