@@ -24,6 +24,8 @@
 ## Other rules that a user would notice
 - The log's separator may be a comma, semicolon, tab or bar. Case, spaces around cells, blank rows
   and other columns are ignored. Any other bad row stops the run, since it may be a failed cut.
+- A quoted note may have several lines. Such a row is refused if two numbers or outcomes stand
+  between separators inside its quotes, since a stray quote or a ditto mark may be hiding a cut.
 - The limit of 1,000,000 isn't in the spec. It keeps the geometry exact, and is beyond any machine.
 - Cuts in the log needn't be on the machine's steps.
 - Of different failures at one setting, the worst is shown: unfinished, then burned, then burred.
