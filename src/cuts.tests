@@ -112,3 +112,16 @@ test "a quoted note may run over several lines" (seed: u32) {
   (cuts, text) = log_with_notes(seed, ["note", "\"gas\n(bar)\"", "nozzle"], notes)
   expect parse(text) == cuts
 }
+
+test "a blank row, a repeated heading or a space doesn't stop a good log" {
+  text = each(
+    "speed,power,outcome\n1,2,burned\n  \n",
+    "speed,power,outcome,note\n,,\n1,2,burned,\n",
+    ",,\nspeed,power,outcome\n1,2,burned\n",
+    "speed,unit,power,unit,outcome\n1,mm/min,2,W,burned\n",
+    "speed, power, outcome, note\n1, 2, burned, \"rough, dull\"\n",
+    "speed,power,outcome\n1,2,burned\u{a0}\n",
+    "speed;power;outcome;gas, bar, nozzle, focus, mm\n1;2;burned;N2, 12, 1, 2, 3\n",
+  )
+  expect parse(text) == [Cut { setting: Setting { speed: 1, power: 2 }, outcome: :burned }]
+}
