@@ -125,3 +125,44 @@ test "a blank row, a repeated heading or a space doesn't stop a good log" {
   )
   expect parse(text) == [Cut { setting: Setting { speed: 1, power: 2 }, outcome: :burned }]
 }
+
+// Writes a row in any case, with any spaces around its cells, and with quotes where they're needed
+// and sometimes where they aren't.
+fn untidy_row(edit rng: random.Rng, cells: [Text], separator: Str) -> Text {
+  var written = List<Text>()
+  for cell in cells {
+    inside = ["", "", " ", "\u{a0}"][rng.below(4)]
+    var text = inside + (if rng.chance(0.3) { cell.upper_ascii() } else { cell }) + inside
+    if cell.contains(separator) or rng.chance(0.2) { text = "\"{text}\"" }
+    written.push(" ".repeat(rng.below(2)) + text + " ".repeat(rng.below(2)))
+  }
+
+  written.join(separator) + ["\n", "\r\n"][rng.below(2)]
+}
+
+test "a log reads the same, whatever is done to it that should be ignored" (seed: u32) {
+  var rng = random.new(seed), columns: List<Text> = ["speed", "power", "outcome"]
+  notes: List<Text> = ["", "unit", "7", "a,b,c,d,e,f,g,h", "a;b;c;d;e;f;g;h", "a|b|c|d|e|f|g|h"]
+  for _ in 0..rng.below(4) { columns.push(notes[rng.below(notes.size)]) }
+  rng.shuffle(edit columns)
+
+  cuts = copy random_log(seed).first_items(rng.between(1, 5))
+  var rows: List<List<Text>> = [columns]
+  for cut in cuts {
+    rows.push(columns.map(name => random_cell(edit rng, name, cut, notes)))
+  }
+
+  for _ in 0..rng.below(3) {
+    rows.insert(rng.between(0, rows.size), List.filled_by(rng.between(1, 8), _ => ""))
+  }
+
+  separator = [",", ";", "\t", "|"][rng.below(4)]
+  expect parse(rows.map(cells => untidy_row(edit rng, cells, separator)).join("")) == cuts
+}
+
+test "a column that matters can't be named twice, and a cut can't lack a cell or have too many" {
+  expect complaint("speed,power,outcome,{each(" Speed", "power", "OUTCOME")}\n1,1,clean,1\n")
+    == "two columns have the same name, on line 1"
+  expect complaint("speed,power,outcome,note\n{each("1,1,clean", "1,1,clean,,")}\n")
+    == "a row has a different number of cells than the header, on line 2"
+}
