@@ -1,5 +1,5 @@
 // These tests run the real main on a simulated machine.
-import server/scenarios { CommandResult, read_file, run_command }
+import server/scenarios { CommandResult, read_file, run_command, write_file }
 import ./samples { random_job }
 
 const square = """
@@ -157,6 +157,31 @@ test "the plot never replaces the log" with scenarios {
   with_tool(() => {
     expect run_command("cuts.csv -o ./cuts.csv") == refusal("--out is the log of test cuts")
     expect read_file("cuts.csv") == square
+  })
+}
+
+test "the plot replaces no log, wherever the cuts came from" with scenarios {
+  log = each(
+    square,
+    square + "\n400,30,not graded yet",
+    "speed,power,outcome\n",
+    "\u{feff};;\r\nNote; Outcome;\"Power\";SPEED\r\n;clean;1;2\r\n",
+  )
+  source = each("-", "cuts.csv", "other.csv")
+  with_tool(() => {
+    write_file("other.csv", log)
+    expect run_command("{source} -o other.csv", input: square).exit_code == 2
+    expect read_file("other.csv") == log
+  })
+}
+
+test "the plot replaces an earlier plot, or a file that's no log" with scenarios {
+  with_tool(() => {
+    picture = run_command("cuts.csv").stdout
+    earlier = run_command("cuts.csv --title speed,power,outcome").stdout
+    write_file("plot.svg", each(earlier, "", "speed,power\n"))
+    expect run_saving("cuts.csv").exit_code == 0
+    expect read_file("plot.svg") == picture
   })
 }
 
