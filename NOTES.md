@@ -44,5 +44,5 @@
 - Suggestions stay within the tested ranges of speed and power, as the machine's limits are unknown.
   There may be fewer than were asked for, and there are none if every test had the same outcome.
 - The legend lists the first eight suggestions. The plot and the report have them all.
-- An `--out` that leads to the log is refused, so that the plot can't replace it. That includes a
-  log that's given as `- < cuts.csv`, but a pipe doesn't say where its data came from.
+- An `--out` whose first row names the three columns is refused, so that the plot can't replace this
+  log or any other. Any other file is replaced.

@@ -17,6 +17,9 @@ pub fn parse(text: Str) -> List<Cut> {
   cuts
 }
 
+// Whether the first row names the three columns, even if the rest can't be read.
+pub fn is_log(text: Str) -> Bool { find_separator(text) is not none }
+
 fn read_rows(text: Str) -> List<Cut> {
   // With no header, the likeliest separator gives the most helpful complaint.
   separator = find_separator(text) else csv.guess_separator(text)

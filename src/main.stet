@@ -38,12 +38,6 @@ fn Options.labels(self) -> Labels {
   Labels { title: @title, speed: @speed_label, power: @power_label }
 }
 
-fn Options.refuse_to_overwrite(self, log: io.Stat?) {
-  if log is some(input) and @out is some(out) and io.stat(out.path()) is some(output) {
-    if input.is_same_file(output) { fail BadLog { message: "--out is the log of test cuts" } }
-  }
-}
-
 table Exit    | code: u8 {
   recommended | 0
   no_setting  | 1
@@ -51,22 +45,20 @@ table Exit    | code: u8 {
   lost_output | 3
 }
 
-fn read_log(options: Options) -> List<u8> {
-  if options.file.path() is some(path) {
-    bytes = io.reader(path).read_all()
-    options.refuse_to_overwrite(io.stat(path))
-    return bytes
-  }
+// An older spreadsheet's notes may not be UTF-8, but the columns that matter are ASCII.
+fn read_text(path: Path?) -> Text { io.reader_or_stdin(path).read_all().utf8_lossy() }
 
-  // After `< cuts.csv`, standard input is a file that --out could name too.
-  file = io.open_stdin() else return io.read_stdin()
-  options.refuse_to_overwrite(file.stat())
-  file.read_all()
+// This goes by what's in the file, since a pipe doesn't say where the cuts came from.
+fn holds_log(path: Path) -> Bool {
+  io.stat(path)?.kind == :file and cuts.is_log(read_text(path))
 }
 
 fn read_cuts(options: Options) -> List<Cut> {
-  // An older spreadsheet's notes may not be UTF-8, but the columns that matter are ASCII.
-  cuts.parse(read_log(options).utf8_lossy())
+  if options.out is some(out) and holds_log(out.path()) {
+    fail BadLog { message: "--out is a log of test cuts" }
+  }
+
+  cuts.parse(read_text(options.file.path()))
 }
 
 fn write_results(found: Analysis, options: Options) {

@@ -155,7 +155,7 @@ test "the plot is saved even if no setting is recommended" with scenarios {
 
 test "the plot never replaces the log" with scenarios {
   with_tool(() => {
-    expect run_command("cuts.csv -o ./cuts.csv") == refusal("--out is the log of test cuts")
+    expect run_command("cuts.csv -o ./cuts.csv") == refusal("--out is a log of test cuts")
     expect read_file("cuts.csv") == square
   })
 }

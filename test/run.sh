@@ -23,7 +23,7 @@ expect_exit 1 cuts.csv --speed-margin 11 --power-margin 11
 expect_exit 2 missing.csv
 expect_exit 2 cuts.csv -o cuts.csv
 expect_exit 2 - -o cuts.csv < cuts.csv
-grep -qx 'process-window: --out is the log of test cuts' err
+grep -qx 'process-window: --out is a log of test cuts' err
 cat cuts.csv | expect_exit 2 - -o cuts.csv
 grep -qx '0,40,clean' cuts.csv
 expect_exit 0 - -o plot.svg < cuts.csv
