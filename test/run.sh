@@ -29,3 +29,5 @@ grep -qx '0,40,clean' cuts.csv
 expect_exit 0 - -o plot.svg < cuts.csv
 cat cuts.csv | expect_exit 0 - -o plot.svg
 expect_exit 3 cuts.csv -o missing/plot.svg
+ln -s loop.svg loop.svg
+expect_exit 3 cuts.csv -o loop.svg
