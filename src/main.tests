@@ -191,6 +191,16 @@ test "a plot that can't be saved exits with 3" with scenarios {
   })
 }
 
+test "whatever is wrong with --out, the exit code doesn't blame the log" with scenarios {
+  out = each("closed/plot.svg", "closed", "cuts.csv/plot.svg", ".", "x".repeat(300))
+  source = each("-", "cuts.csv")
+  with_tool(() => {
+    write_file("closed/plot.svg", "")
+    scenarios.main_host().edit_disk(disk => { disk.denied = ["closed", "closed/plot.svg"] })
+    expect run_command("{source} -o {out}", input: square).exit_code == 3
+  })
+}
+
 test "the README's example" with scenarios {
   with_tool(() => {
     stdout = """
