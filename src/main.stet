@@ -3,7 +3,7 @@ import cli
 import io
 import system
 import ./analysis { Analysis, Request }
-import ./cuts { BadLog, Cut }
+import ./cuts { BadLog }
 import ./plane { Margin, Span, Steps }
 import ./plot { Labels }
 import ./report
@@ -53,15 +53,11 @@ fn holds_log(path: Path) -> Bool {
   io.stat(path)?.kind == :file and cuts.is_log(read_text(path))
 }
 
-fn read_cuts(options: Options) -> List<Cut> {
+fn write_results(found: Analysis, options: Options) {
   if options.out is some(out) and holds_log(out.path()) {
     fail BadLog { message: "--out is a log of test cuts" }
   }
 
-  cuts.parse(read_text(options.file.path()))
-}
-
-fn write_results(found: Analysis, options: Options) {
   picture = plot.svg(found, options.labels())
   io.save_or_print(options.out?.path(), add => add(picture))
 
@@ -75,7 +71,7 @@ fn stop(exit: Exit, message: Str) -> u8 {
 
 fn main() -> u8 {
   options = cli.read<Options>("process-window") catch e { return cli.report(e) }
-  log = read_cuts(options) catch e {
+  log = cuts.parse(read_text(options.file.path())) catch e {
     return match e {
       BadLog(bad) => stop(:bad_input, bad.message)
       io.Error(reason) => stop(:bad_input, "{reason}")
@@ -83,7 +79,12 @@ fn main() -> u8 {
   }
 
   found = analysis.analyze(log, options.request())
-  write_results(found, options) catch e { return stop(:lost_output, "{e}") }
+  write_results(found, options) catch e {
+    return match e {
+      BadLog(bad) => stop(:bad_input, bad.message)
+      io.Error(reason) => stop(:lost_output, "{reason}")
+    }
+  }
 
   if found.verdict.recommendation() is none { Exit.no_setting.code } else { Exit.recommended.code }
 }
