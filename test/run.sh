@@ -31,3 +31,10 @@ cat cuts.csv | expect_exit 0 - -o plot.svg
 expect_exit 3 cuts.csv -o missing/plot.svg
 ln -s loop.svg loop.svg
 expect_exit 3 cuts.csv -o loop.svg
+
+# Both of these name standard output, where nothing but the plot may go.
+for name in /dev/stdout /dev/fd/1; do
+  expect_exit 0 cuts.csv -o "$name"
+  cmp out plot.svg
+  grep -q '^Recommended' err
+done
