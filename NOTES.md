@@ -46,3 +46,4 @@
 - The legend lists the first eight suggestions. The plot and the report have them all.
 - An `--out` whose first row names the three columns is refused, so that the plot can't replace this
   log or any other. Any other file is replaced.
+- An `--out` of /dev/stdout, /dev/fd/1 or /proc/self/fd/1 sends the report to standard error.

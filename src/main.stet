@@ -38,6 +38,12 @@ fn Options.labels(self) -> Labels {
   Labels { title: @title, speed: @speed_label, power: @power_label }
 }
 
+// Where to save the plot. It's none if the plot is printed, which --out can ask for by name.
+fn Options.plot_path(self) -> Path? {
+  out = try @out
+  if out.text() is "/dev/stdout" | "/dev/fd/1" | "/proc/self/fd/1" { none } else { out.path() }
+}
+
 table Exit    | code: u8 {
   recommended | 0
   no_setting  | 1
@@ -54,15 +60,16 @@ fn holds_log(path: Path) -> Bool {
 }
 
 fn write_results(found: Analysis, options: Options) {
-  if options.out is some(out) and holds_log(out.path()) {
+  if options.out is some(file) and holds_log(file.path()) {
     fail BadLog { message: "--out is a log of test cuts" }
   }
 
+  out = options.plot_path()
   picture = plot.svg(found, options.labels())
-  io.save_or_print(options.out?.path(), add => add(picture))
+  io.save_or_print(out, add => add(picture))
 
   words = report.text(found)
-  if options.out is none { io.print_error(words.trim_end()) } else { io.write_stdout(words) }
+  if out is none { io.print_error(words.trim_end()) } else { io.write_stdout(words) }
 }
 
 fn stop(exit: Exit, message: Str) -> u8 {

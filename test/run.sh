@@ -32,9 +32,18 @@ expect_exit 3 cuts.csv -o missing/plot.svg
 ln -s loop.svg loop.svg
 expect_exit 3 cuts.csv -o loop.svg
 
-# Both of these name standard output, where nothing but the plot may go.
-for name in /dev/stdout /dev/fd/1; do
+# Each of these names standard output, where nothing but the plot may go.
+for name in /dev/stdout /dev/fd/1 /proc/self/fd/1; do
   expect_exit 0 cuts.csv -o "$name"
   cmp out plot.svg
   grep -q '^Recommended' err
 done
+
+# The log is as safe under another name.
+cp cuts.csv before.csv
+ln cuts.csv hard.svg
+ln -s cuts.csv soft.svg
+expect_exit 2 cuts.csv -o hard.svg
+expect_exit 2 cuts.csv -o soft.svg
+"$PROGRAM" cuts.csv -o /dev/stdout >> cuts.csv 2> err || grep -q 'is a log' err
+cmp cuts.csv before.csv
