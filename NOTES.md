@@ -7,6 +7,11 @@
 - **Where does failure begin?** It could be anywhere between a clean test and a failed neighbor, so
   only triangles with three clean corners are dependable, and the margin box has to stay in them.
   Trusting the shading, which changes halfway, would give faster but riskier settings.
+- **Should a triangle be trusted right beside a failure?** It is today. With clean cuts at speed
+  5000, powers 1000 and 1400, and at speed 1000, power 1200, an unfinished cut at speed 5050, power
+  1200 doesn't stop speed 4980, power 1200 from being recommended for margins of 20. Also requiring
+  the box to be nearer clean tests than failed ones would be safer, and would recommend slower
+  settings.
 - **What is the tested area?** It's taken to be the convex hull of the tests, and not the rectangle
   around them, whose corners may be far from any test.
 
@@ -20,10 +25,12 @@
    than were asked for.
 6. No faster setting keeps the margin, and if any setting keeps it, one is recommended.
 7. The order of the rows never changes the answer.
+8. Every cut in the log is read, or the log is refused.
 
 ## Other rules that a user would notice
 - The log's separator may be a comma, semicolon, tab or bar. Case, spaces around cells, blank rows
-  and other columns are ignored. Any other bad row stops the run, since it may be a failed cut.
+  and other columns are ignored. Any other bad row stops the run, since it may be a failed cut. That
+  includes a row with too few cells, or with an inch mark in an unquoted note, as in `1/4" plate`.
 - A quoted note may have several lines. Such a row is refused if two numbers or outcomes stand
   between separators inside its quotes, since a stray quote or a ditto mark may be hiding a cut.
 - The limit of 1,000,000 isn't in the spec. It keeps the geometry exact, and is beyond any machine.
