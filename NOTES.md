@@ -1,19 +1,9 @@
 # Notes
 
 ## Open questions about the spec
-- **Fastest, or most room?** The spec's summary asks for the setting with most room for error, and
-  its body for the fastest that keeps a margin. With a margin, speed comes first and room breaks
-  the tie. With no margin, room comes first.
-- **Where does failure begin?** It could be anywhere between a clean test and a failed neighbor, so
-  only triangles with three clean corners are dependable, and the margin box has to stay in them.
-  Trusting the shading, which changes halfway, would give faster but riskier settings.
-- **Should a triangle be trusted right beside a failure?** It is today. With clean cuts at speed
-  5000, powers 1000 and 1400, and at speed 1000, power 1200, an unfinished cut at speed 5050, power
-  1200 doesn't stop speed 4980, power 1200 from being recommended for margins of 20. Also requiring
-  the box to be nearer clean tests than failed ones would be safer, and would recommend slower
-  settings.
-- **What is the tested area?** It's taken to be the convex hull of the tests, and not the rectangle
-  around them, whose corners may be far from any test.
+- **Is a limit below the log still bad input when nothing is recommended?** `--faster` changes
+  nothing then, but a limit can't be below the highest value in the log. It's refused either way,
+  since the log or the option has a mistake in it.
 
 ## Rules that must always hold
 1. The recommended setting's margin box never contains a failed test, even on its edge.
@@ -26,6 +16,12 @@
 6. No faster setting keeps the margin, and if any setting keeps it, one is recommended.
 7. The order of the rows never changes the answer.
 8. Every cut in the log is read, or the log is refused.
+9. If a trial's cuts are logged as clean, a run with the same margins and steps recommends exactly
+   the setting that was promised, and it's faster than today's.
+10. A trial's cuts are suggested tests, so rules 4 and 5 hold for them. They never exceed the
+    machine's limits, and no other suggestion leaves the tested ranges.
+11. A planned cut is no evidence. Today's recommendation, regions, counts and exit code are the same
+    with `--faster` as without.
 
 ## Other rules that a user would notice
 - The log's separator may be a comma, semicolon, tab or bar. Case, spaces around cells, blank rows
@@ -38,6 +34,8 @@
 - Of different failures at one setting, the worst is shown: unfinished, then burned, then burred.
 - Distances are measured with each axis stretched to its tested range, so units don't matter.
 - Where a grid cell could be split either way, the diagonal joins like outcomes, failures first.
+- Failure may begin anywhere between a clean test and a failed neighbor, so only triangles with three
+  clean corners are dependable. One is trusted even right beside a failure.
 - A margin box may touch the dependable region's outline, but not cross it.
 - Of equally fast settings, the one with most room in power wins, and then the lowest power.
 - With no margins, room is the same share of the tested range on both axes, rounded up, and the
@@ -48,8 +46,22 @@
 - A suggestion is less than a step, on each axis, from the middle of two neighboring tests that
   differ, and is nearer to both than they are to each other. Those beside a clean test come first,
   then those farthest from any test or earlier suggestion, then the faster, then the lower power.
-- Suggestions stay within the tested ranges of speed and power, as the machine's limits are unknown.
+- Those suggestions stay within the tested ranges of speed and power, whatever the machine's limits.
   There may be fewer than were asked for, and there are none if every test had the same outcome.
+- A setting's *trial box* reaches each margin, rounded up to whole steps, each way. A setting on the
+  steps is *promising* if its box goes neither above the limits nor below the lowest tested speed or
+  power, holds no failed test, even on its edge, and has each corner strictly nearer to some clean
+  test than to every failed one. Distances go by the ranges in the log, and not by the limits.
+- `--faster` considers the recommended speed plus 1, 2, 4, 8 and so on steps, fastest first. At each
+  it takes the middle promising power, or the lower of the two middle ones. The cuts are that box's
+  corners that aren't in the log, and they're the trial if a run with them added as clean would
+  recommend that speed or a faster one. No other speed or power is tried.
+- A trial's cuts replace the usual suggestions, or the line that every test is clean. They're
+  ordered by speed, then power. The setting that they'd earn needn't be the middle of their box.
+- With no trial, the report gives the limits in force, and the rest is as usual. If nothing is
+  recommended, `--faster` changes nothing.
+- The plot outlines the trial box and doesn't fill it. The axes widen to show the trial's cuts, and
+  nothing outside the tested area is shaded.
 - The legend lists the first eight suggestions. The plot and the report have them all.
 - An `--out` whose first row names the three columns is refused, so that the plot can't replace this
   log or any other. Any other file is replaced.
