@@ -7,7 +7,7 @@ import ./suggest { Suggestion }
 import ./survey { Test }
 
 // The squared distance in shares of the tested ranges, times a constant that keeps it whole.
-fn distance(a: Setting, b: Setting, spans: Point) -> i128 {
+pub fn distance(a: Setting, b: Setting, spans: Point) -> i128 {
   (across, up) = (a.speed - b.speed, a.power - b.power)
   i128(across * across) * (spans[1] * spans[1]) + i128(up * up) * (spans[0] * spans[0])
 }
