@@ -7,11 +7,17 @@ import ./recommend { Recommendation }
 import ./region as regions { Region }
 import ./suggest { Suggestion }
 import ./survey
+import ./trial { Plan }
 
 part analysis_proof
 
 // With no margin, the request is for the setting with the most room for error.
-pub data Request { margin: Margin?, steps: Steps = Steps {}, suggestions: Size = 5 }
+pub data Request {
+  margin: Margin?,
+  steps: Steps = Steps {},
+  suggestions: Size = 5,
+  faster_within: Setting? = none,  // The machine's limits, if a faster trial is wanted.
+} where faster_within is none or (margin is not none and suggestions >= 4)
 
 pub type Verdict =
   | fastest(Recommendation)
@@ -32,7 +38,8 @@ pub data Analysis {
   mesh: Mesh,
   region: Region,
   verdict: Verdict,
-  suggestions: List<Suggestion>,
+  plan: Plan,
+  suggestions: List<Suggestion>,  // There are none if the plan has a trial.
 }
 
 // What each verdict tells its reader. Only one can be true, so refusing a good request breaks this.
@@ -134,8 +141,15 @@ pub fn analyze(log: [Cut], request: Request) -> Analysis {
   mesh = meshes.triangulate(survey.merge(log))
   region = regions.dependable(mesh)
   verdict = decide(log, mesh, region, request)
-  suggestions = suggest.further_tests(mesh, request.steps, request.suggestions)
-  Analysis { cut_count: log.size, mesh, region, verdict, suggestions }
+  plan: Plan = if request.faster_within is some(limits) and verdict is :fastest(today) {
+    trial.plan(mesh, today, request.steps, limits)
+  } else {
+    :not_sought
+  }
+
+  wanted = if plan is :found(_) { 0 } else { request.suggestions }
+  suggestions = suggest.further_tests(mesh, request.steps, wanted)
+  Analysis { cut_count: log.size, mesh, region, verdict, plan, suggestions }
 }
 
 fn decide(log: [Cut], mesh: Mesh, region: Region, request: Request) -> Verdict {

@@ -79,7 +79,8 @@ pub fn choose(
   chosen
 }
 
-fn fastest_with_most_room(region: Region, margin: Margin, steps: Steps) -> Recommendation? {
+// The same choice, not yet checked against a log.
+pub fn fastest_with_most_room(region: Region, margin: Margin, steps: Steps) -> Recommendation? {
   claim if result is some(chosen) {
     chosen.margin == margin and is_best(chosen, region, steps)
   } else {

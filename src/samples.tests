@@ -3,6 +3,7 @@
 import random
 import ./analysis { Request }
 import ./cuts { Cut, Outcome }
+import ./exact_model { tested_range }
 import ./plane { Level, Margin, Setting, Span, Steps }
 
 pub type Small = Int where 0 <= it <= 5
@@ -95,4 +96,34 @@ pub fn random_job(seed: u64) -> (List<Cut>, Request) {
   }
 
   (log, request)
+}
+
+// A random job that asks for a faster trial. Its limits are the log's highest levels, or up to
+// twice its ranges beyond. The model tries every power, so there are no more than about 200 of
+// those.
+pub fn faster_job(seed: u64) -> (List<Cut>, Request) {
+  var rng = random.new(seed + 1)
+  if seed % 4 == 0 { return faster_job_on_grid(seed, edit rng) }
+  (log, usual) = random_job(seed)
+  (speeds, powers) = (tested_range(log, 0), tested_range(log, 1))
+  (across, up) = (speeds.1 - speeds.0, powers.1 - powers.0)
+  limits = at(
+    min(speeds.1 + across * rng.below(3), 1_000_000),
+    min(powers.1 + up * rng.below(3), 1_000_000),
+  )
+
+  margin = Margin { speed: rng.between(1, across / 8 + 1), power: rng.between(1, up / 8 + 1) }
+  steps = Steps { ..usual.steps, power: max(usual.steps.power, up / 64) }
+  (log, Request { margin, steps, suggestions: rng.between(4, 6), faster_within: limits })
+}
+
+// The cuts are two steps apart, so that a trial box often has a corner on one, or a tie.
+fn faster_job_on_grid(seed: u64, edit rng: random.Rng) -> (List<Cut>, Request) {
+  request = Request {
+    margin: Margin { speed: rng.between(1, 3), power: rng.between(1, 3) },
+    steps: Steps { speed: 2, power: 2 },
+    faster_within: at(rng.between(24, 30), rng.between(24, 30)),
+  }
+
+  (random_log(seed), request)
 }

@@ -81,6 +81,12 @@ pub fn merge(cuts: [Cut]) -> List<Test> {
   by_setting.values().sorted_by(test => (test.setting.speed, test.setting.power))
 }
 
+// The tests as they would be if these untested settings were cut, and came out clean.
+pub fn with_clean(tests: [Test], settings: [Setting]) -> List<Test> {
+  added = settings.map(setting => Test { setting, outcome: :clean })
+  (tests + added).sorted_by(test => (test.setting.speed, test.setting.power))
+}
+
 spec fn has_passed(cuts: [Cut], setting: Setting) -> Bool {
   cuts.has(Cut { setting, outcome: :clean })
 }

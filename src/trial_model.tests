@@ -1,10 +1,13 @@
 // A slow model of how a faster trial is chosen, written from NOTES.md. It tries every power, and
-// measures each corner against every row of the log.
+// measures each corner against every row of the log. For what a new run would recommend, it makes
+// one.
+import ./analysis { Request }
 import ./cuts { Cut }
 import ./exact_model { tested_range, tested_spans }
 import ./plane { Margin, Rect, Setting, Steps }
 import ./samples { at }
 import ./suggest_model { distance }
+import ./trial { Plan, Trial }
 
 fn is_nearer_clean(log: [Cut], failed: [Setting], corner: Setting) -> Bool {
   spans = tested_spans(log)
@@ -37,4 +40,37 @@ pub fn promising_boxes(
   }
 
   boxes
+}
+
+// What a run without --faster recommends, once these cuts are logged as clean.
+pub fn rerun(log: [Cut], cuts: [Setting], request: Request) -> Setting? {
+  later = cuts.map(setting => Cut { setting, outcome: :clean }) + log
+  plain = Request { margin: request.margin, steps: request.steps, suggestions: 0 }
+  analysis.analyze(later, plain).verdict.recommendation()?.setting
+}
+
+pub fn plan(log: [Cut], request: Request) -> Plan {
+  limits = request.faster_within else return :not_sought
+  today = rerun(log, [], request) else return :not_sought
+  (steps, margin) = (request.steps, request.margin else panic("a trial needs margins"))
+  reach = Margin {
+    speed: (margin.speed + steps.speed - 1) / steps.speed * steps.speed,
+    power: (margin.power + steps.power - 1) / steps.power * steps.power,
+  }
+
+  for doublings in reverse 0..=20 {
+    speed = today.speed + 2.pow(doublings) * steps.speed
+    if speed > limits.speed { continue }
+    var boxes = promising_boxes(log, speed, reach, steps, limits)
+    while boxes.size > 2 { boxes = copy boxes[1..boxes.size - 1] }
+    box = boxes.first() else continue
+    cuts = box.corners()
+      .filter(corner => not log.any(cut => cut.setting == corner))
+      .sorted_by(corner => (corner.speed, corner.power))
+    if rerun(log, cuts, request) is some(earns) and earns.speed >= speed {
+      return :found(Trial { box, cuts, earns })
+    }
+  }
+
+  :none_within(limits)
 }

@@ -1,0 +1,69 @@
+// Plans a few test cuts that would earn a faster recommendation.
+import ./mesh as meshes { Mesh }
+import ./plane { Level, Margin, Rect, Setting, Steps }
+import ./promising
+import ./recommend { Recommendation }
+import ./region as regions
+import ./survey
+
+// The cuts are the box's untested corners. If they all cut clean, `earns` is recommended.
+pub data Trial { box: Rect, cuts: List<Setting>, earns: Setting }
+
+pub type Plan = not_sought | none_within(limits: Setting) | found(Trial)
+
+pub fn Plan.trial(self) -> Trial? {
+  if self is :found(trial) { trial } else { none }
+}
+
+// Looks for a trial that would beat today's recommendation, within the machine's limits.
+pub fn plan(mesh: Mesh, today: Recommendation, steps: Steps, limits: Setting) -> Plan {
+  for speed in reverse faster_speeds(today.setting.speed, steps, limits) {
+    if trial_at(mesh, speed, today.margin, steps, limits) is some(trial) { return :found(trial) }
+  }
+
+  :none_within(limits)
+}
+
+// Today's speed plus 1, 2, 4, 8 and so on steps, up to the limit.
+fn faster_speeds(today: Level, steps: Steps, limits: Setting) -> List<Level> {
+  var speeds = List<Level>(), gain: Int = steps.speed
+  while today + gain <= limits.speed {
+    speeds.push(today + gain)
+    gain *= 2
+  }
+
+  speeds
+}
+
+// The trial at the middle promising power, if it would earn this speed or a faster one.
+fn trial_at(mesh: Mesh, speed: Level, margin: Margin, steps: Steps, limits: Setting) -> Trial? {
+  reach = Margin {
+    speed: margin.speed.round_up(steps.speed),
+    power: margin.power.round_up(steps.power),
+  }
+
+  boxes = promising.boxes(mesh, speed, reach, steps, limits)
+  if boxes.is_empty() { return none }
+  box = boxes[(boxes.size - 1) / 2]
+  cuts = untested_corners(mesh, box)
+  earns = (try recommended_if_clean(mesh, cuts, margin, steps)).setting
+  if earns.speed >= speed { Trial { box, cuts, earns } } else { none }
+}
+
+// They're ordered by speed, and then by power.
+fn untested_corners(mesh: Mesh, box: Rect) -> List<Setting> {
+  [low, fast, high, strong] = box.corners()
+  [low, strong, fast, high].filter(corner => mesh.tests.all(test => test.setting != corner))
+}
+
+// New cuts can widen the tested ranges, which changes every distance, so all the triangles are made
+// afresh, as a new run would make them.
+fn recommended_if_clean(
+  mesh: Mesh,
+  cuts: [Setting],
+  margin: Margin,
+  steps: Steps,
+) -> Recommendation? {
+  later = meshes.triangulate(survey.with_clean(mesh.tests, cuts))
+  recommend.fastest_with_most_room(regions.dependable(later), margin, steps)
+}
