@@ -3,8 +3,8 @@ import cli
 import io
 import system
 import ./analysis { Analysis, Request }
-import ./cuts { BadLog }
-import ./plane { Margin, Span, Steps }
+import ./cuts { BadLog, Cut }
+import ./plane { Level, Margin, Rect, Setting, Span, Steps }
 import ./plot { Labels }
 import ./report
 
@@ -18,16 +18,43 @@ data Options {
   speed_step: Span = 1,  // the machine's speeds are multiples of this
   power_step: Span = 1,  // the machine's powers are multiples of this
   suggest: Size = 5,  // how many further tests to suggest, at most
+  faster: Bool,  // suggest a trial that would earn a faster setting; this needs both margins
+  max_speed: Span?,  // the machine's top speed, for --faster; by default, the log's highest
+  max_power: Span?,  // the machine's top power, for --faster; by default, the log's highest
   title: Text = "Process window",  // the plot's title
   speed_label: Text = "Speed",  // the name of the speed axis, with its unit if you like
   power_label: Text = "Power",  // the name of the power axis
-} where (speed_margin is none) == (power_margin is none), "give both margins, or neither"
+}
+  where not faster or (speed_margin is not none and power_margin is not none),
+    "--faster needs both --speed-margin and --power-margin",
+    not faster or suggest >= 4, "--faster needs a --suggest of 4 or more",
+    faster or max_speed is none, "--max-speed needs --faster",
+    faster or max_power is none, "--max-power needs --faster",
+    (speed_margin is none) == (power_margin is none), "give both margins, or neither"
 
 Options is cli.Cli { file as "FILE", out as "-o --out" }
 
-fn Options.request(self) -> Request {
+fn Options.request(self, log: [Cut]) -> Request {
   steps = Steps { speed: @speed_step, power: @power_step }
-  Request { margin: @margin(), steps, suggestions: @suggest }
+  Request { margin: @margin(), steps, suggestions: @suggest, faster_within: @limits(log) }
+}
+
+fn Options.limits(self, log: [Cut]) -> Setting? {
+  if not @faster { return none }
+  highest = Rect.around(log.map(cut => cut.setting)).high
+  Setting {
+    speed: limit_in_force("--max-speed", @max_speed, highest.speed),
+    power: limit_in_force("--max-power", @max_power, highest.power),
+  }
+}
+
+fn limit_in_force(option: Str, given: Span?, highest: Level) -> Level {
+  limit = given else return highest
+  if limit < highest {
+    fail BadLog { message: "{option} is below {highest}, the highest in the log" }
+  }
+
+  limit
 }
 
 fn Options.margin(self) -> Margin? {
@@ -85,7 +112,8 @@ fn main() -> u8 {
     }
   }
 
-  found = analysis.analyze(log, options.request())
+  request = options.request(log) catch bad { return stop(:bad_input, bad.message) }
+  found = analysis.analyze(log, request)
   write_results(found, options) catch e {
     return match e {
       BadLog(bad) => stop(:bad_input, bad.message)

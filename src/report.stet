@@ -3,9 +3,15 @@ import ./analysis { Analysis, Verdict }
 import ./cuts { Outcome }
 import ./plane { Margin, Setting }
 import ./recommend { Recommendation }
+import ./trial { Plan, Trial }
 
 pub fn text(analysis: Analysis) -> Text {
-  paragraphs = [test_lines(analysis), verdict_lines(analysis.verdict), next_lines(analysis)]
+  paragraphs = [
+    test_lines(analysis),
+    verdict_lines(analysis.verdict),
+    no_trial_lines(analysis.plan),
+    next_lines(analysis),
+  ]
   paragraphs.filter(lines => not lines.is_empty()).map(lines => lines.join("\n") + "\n").join("\n")
 }
 
@@ -70,7 +76,21 @@ fn recommendation_lines(chosen: Recommendation, reason: Str) -> List<Text> {
   lines
 }
 
+fn no_trial_lines(plan: Plan) -> List<Text> {
+  :none_within(limits) = plan else return []
+  ["No faster trial within speed {limits.speed} and power {limits.power}."]
+}
+
+fn trial_lines(trial: Trial) -> List<Text> {
+  var lines: List<Text> = ["Test next, to go faster:"]
+  for index, cut in trial.cuts { lines.push("  {index + 1}. {setting_text(cut)}") }
+  lines.push("  if all cut clean, the recommendation becomes {setting_text(trial.earns)}")
+  lines
+}
+
 fn next_lines(analysis: Analysis) -> List<Text> {
+  if analysis.plan is :found(trial) { return trial_lines(trial) }
+
   outcome = analysis.mesh.tests[0].outcome
   if analysis.mesh.tests.all(test => test.outcome == outcome) {
     return ["Every test is {outcome.name}, so test a wider range to find the boundary."]
