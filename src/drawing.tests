@@ -20,6 +20,21 @@ pub fn is_at(spot: Spot, setting: Setting, log: [Cut]) -> Bool {
   (spot[0] - x).abs() < 0.0501 and (spot[1] - y).abs() < 0.0501
 }
 
+// Whether a spot on one log's axes stands for the same place as a spot on a wider log's. Both have
+// been rounded.
+pub fn is_moved(from: Spot, log: [Cut], to: Spot, wider: [Cut]) -> Bool {
+  for axis, (start, length) in [(84.0, 640.0), (624.0, -540.0)] {
+    (low, high) = tested_range(log, axis)
+    (first, last) = (share(tested_range(wider, axis), low), share(tested_range(wider, axis), high))
+    along = ((from[axis] - start) / length * 22.0 - 1.0) / 20.0
+    if (start + length * (first + along * (last - first)) - to[axis]).abs() > 0.1001 {
+      return false
+    }
+  }
+
+  true
+}
+
 // Whether the shape's corners are at these settings, in any order.
 pub fn joins(shape: [Spot], settings: [Setting], log: [Cut]) -> Bool {
   shape.size == settings.size

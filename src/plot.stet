@@ -4,12 +4,14 @@ import ./analysis { Analysis }
 import ./cuts { Outcome }
 import ./frame as frames { Frame, Pixel }
 import ./mesh { Mesh }
+import ./plane { Rect }
 import ./recommend { Recommendation }
 import ./region { Region }
 import ./report
 import ./shading
 import ./suggest { Suggestion }
 import ./survey { Test }
+import ./trial { Trial }
 
 pub data Labels { title: Text, speed: Text, power: Text }
 
@@ -30,13 +32,21 @@ table style(outcome: Outcome) -> Style {
 }
 
 pub fn svg(analysis: Analysis, labels: Labels) -> Text {
-  frame = Frame.around(analysis.mesh.bounds)
+  trial = analysis.plan.trial()
+  frame = Frame.around(shown_ranges(analysis))
   chosen = analysis.verdict.recommendation()
   box: Html = if chosen is some(found) { margin_box(found, frame) } else { "" }
   pointer: Html = if chosen is some(found) {
     placed(frame.place(found.setting), star())
   } else {
     ""
+  }
+
+  planned_box: Html = if trial is some(found) { trial_box(found, frame) } else { "" }
+  numbers = if trial is some(found) {
+    trial_marks(found, frame)
+  } else {
+    suggestion_marks(analysis.suggestions, frame)
   }
 
   picture: Html = """
@@ -49,15 +59,22 @@ pub fn svg(analysis: Analysis, labels: Labels) -> Text {
     {shades(analysis.mesh, frame)}
     {dependable_region(analysis.region, frame)}
     {edges(analysis.mesh, frame)}
-    {box}
+    {box}{planned_box}
     {test_marks(analysis.mesh.tests, frame)}
-    {suggestion_marks(analysis.suggestions, frame)}
+    {numbers}
     {pointer}
     {legend(analysis)}
     </svg>
 
     """
   picture.xml()
+}
+
+// The tested ranges, and as far beyond them as a trial's cuts go.
+fn shown_ranges(analysis: Analysis) -> Rect {
+  tested = analysis.mesh.bounds
+  trial = analysis.plan.trial() else return tested
+  Rect.around(trial.cuts + [tested.low, tested.high])
 }
 
 fn path(pixels: [Pixel]) -> Text { "M" + pixels.map(pixel => pixel.text()).join("L") }
@@ -96,6 +113,17 @@ fn dashed_box(outline: Str) -> Html {
   "<path d='{outline}Z' fill='#5fbd8a' stroke='#111' stroke-width='1.5' stroke-dasharray='5 3'/>"
 }
 
+// It starts a line of its own, so that a plot with no trial has no blank one.
+fn trial_box(trial: Trial, frame: Frame) -> Html {
+  outline = path(trial.box.corners().map(corner => frame.place(corner)))
+  "\n<g id='trial-box'>{hollow_box(outline)}</g>"
+}
+
+// A trial is no evidence, so its box has no fill. Nor has it the margin box's color or dashes.
+fn hollow_box(outline: Str) -> Html {
+  "<path d='{outline}Z' fill='none' stroke='{suggestion_ink}' stroke-width='2.5'/>"
+}
+
 fn edges(mesh: Mesh, frame: Frame) -> Html {
   lines = mesh.edges.map(((a, b)) => path([frame.place(a.setting), frame.place(b.setting)]))
   "<path d='{lines.join("")}' fill='none' stroke='#000' stroke-opacity='0.09'/>"
@@ -132,6 +160,12 @@ fn suggestion_marks(suggestions: [Suggestion], frame: Frame) -> List<Html> {
     marks.push(placed(frame.place(next.setting), badge(index + 1)))
   }
 
+  marks
+}
+
+fn trial_marks(trial: Trial, frame: Frame) -> List<Html> {
+  var marks = List<Html>()
+  for index, cut in trial.cuts { marks.push(placed(frame.place(cut), badge(index + 1))) }
   marks
 }
 
@@ -182,6 +216,19 @@ fn legend_entries(analysis: Analysis) -> List<Entry> {
     entries.push(Entry { symbol: badge(index + 1), text: report.setting_text(next.setting) })
   }
 
+  if analysis.plan is :found(trial) { entries.append(trial_entries(trial)) }
+  entries
+}
+
+fn trial_entries(trial: Trial) -> List<Entry> {
+  var entries: List<Entry> = [Entry { symbol: none, text: "Test next, to go faster" }]
+  for index, cut in trial.cuts {
+    entries.push(Entry { symbol: badge(index + 1), text: report.setting_text(cut) })
+  }
+
+  blank: Html = ""
+  entries.push(Entry { symbol: hollow_box("M-13-9H13V9H-13"), text: "trial box, which would earn" })
+  entries.push(Entry { symbol: blank, text: report.setting_text(trial.earns) })
   entries
 }
 

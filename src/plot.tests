@@ -1,8 +1,8 @@
 import ./analysis as analyses { Request }
 import ./cuts { Cut }
-import ./drawing { is_at, joins, shapes, symbols }
-import ./plane { Margin, Setting }
-import ./samples { at, cut_at, grid, random_job }
+import ./drawing { is_at, is_moved, joins, shapes, symbols }
+import ./plane { Margin, Setting, Steps }
+import ./samples { at, cut_at, faster_job, grid, random_job }
 
 const labels = Labels { title: "Steel", speed: "Speed", power: "Power" }
 
@@ -148,5 +148,53 @@ test "the legend lists the first eight suggestions, and the plot has them all" {
     expect picture.count(badge(number).text()) == if is_listed { 2 } else { 1 }
     row = "{badge(number).text()}<text x='24' y='4'>speed {105 - 10 * number}, power 0<"
     expect picture.contains(row) == is_listed
+  }
+}
+
+test "a trial's cuts are numbered on wider axes, and the legend says what its box would earn" {
+  // Speeds 0, 10, 20 and 30 are at x = 113.1, 307, 501 and 694.9.
+  (margin, steps) = (Margin { speed: 5, power: 5 }, Steps { speed: 5, power: 5 })
+  picture = plot_of(grid(["cc", "cc"]), Request { margin, steps, faster_within: at(40, 10) })
+  expect picture.contains("Recommended: speed 5, power 5,")
+  expect picture.contains(
+    "'trial-box'><path d='M501.0 599.5L694.9 599.5L694.9 108.5L501.0 108.5Z' fill='none' stroke='#6b2fa0' stroke-width='2.5'/>"
+  )
+  expect picture.contains(
+    "'margin-box'><path d='M113.1 599.5L307.0 599.5L307.0 108.5L113.1 108.5Z'"
+  )
+  expect picture.contains("<text x='694.9' y='645' text-anchor='middle'>30<")
+  expect picture.contains("translate(501.0 108.5)'>{badge(2).text()}")
+  expect picture.contains("{badge(2).text()}<text x='24' y='4'>speed 20, power 10<")
+  legend_end = picture.cut_text(">trial box, which would earn<").1 else panic("it's named")
+  expect legend_end.contains(">speed 25, power 5<")
+}
+
+test "a trial is drawn at its settings, and only what's tested is shaded" (seed: u32) {
+  set_time_limit(120s)
+  (log, request) = faster_job(seed)
+  found = analyses.analyze(log, request)
+  picture = svg(found, labels)
+  usual = plot_of(log, Request { ..request, faster_within: none })
+  Trial { box, cuts, earns } = found.plan.trial() else {
+    expect picture == usual
+    return
+  }
+
+  shown = log + cuts.map(setting => Cut { setting, outcome: :clean })
+  expect_shapes(shapes(picture, "trial-box"), [box.corners().map(corner => corner)], shown)
+  expect picture.contains("'><text x='24' y='4'>speed {earns.speed}, power {earns.power}<")
+  for index, cut in cuts {
+    expect joins(symbols(picture, "fill=\"{suggestion_ink}\">{index + 1}<"), [cut], shown)
+  }
+
+  expect picture.count("<circle r=\"10\"") == 2 * cuts.size
+
+  // Every shape is the one that's drawn without a trial, moved to the wider axes.
+  for marker in Outcome.all.map(outcome => "region {outcome.name}")
+      + [dependable_tint, "id=\"dependable", "margin-box"] {
+    before = shapes(usual, marker).flat_map(shape => shape)
+    after = shapes(picture, marker).flat_map(shape => shape)
+    expect before.size == after.size
+    for i, spot in before { expect is_moved(spot, log, after[i], shown) }
   }
 }
