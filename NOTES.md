@@ -61,7 +61,8 @@
 - With no trial, the report gives the limits in force, and the rest is as usual. If nothing is
   recommended, `--faster` changes nothing.
 - The plot outlines the trial box and doesn't fill it. The axes widen to show the trial's cuts, and
-  nothing outside the tested area is shaded.
+  nothing outside the tested area is shaded. Where the numbers would hide each other or the box, or
+  lie under the star, they stand off from their corners, each on a short line.
 - The legend lists the first eight suggestions. The plot and the report have them all.
 - An `--out` whose first row names the three columns is refused, so that the plot can't replace this
   log or any other. Any other file is replaced.

@@ -66,3 +66,11 @@ pub fn symbols(picture: Str, marker: Str) -> List<Spot> {
     .map(line => read_spot(text_between(line, "translate(", ")")))
     .filter(spot => spot[0] <= 724.0)
 }
+
+// Where the one symbol that has this marker shows, once it's been moved aside from its place.
+pub fn seen_at(picture: Str, marker: Str) -> Spot {
+  lines = picture.lines()
+  line = lines.first_where(each => each.contains(marker)) else panic("it's drawn")
+  moves = line.split_text("translate(").list()[1..].map(rest => read_spot(rest.cut(')').0))
+  [moves.sum(move => move[0]), moves.sum(move => move[1])]
+}

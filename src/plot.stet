@@ -4,7 +4,7 @@ import ./analysis { Analysis }
 import ./cuts { Outcome }
 import ./frame as frames { Frame, Pixel }
 import ./mesh { Mesh }
-import ./plane { Rect }
+import ./plane { Rect, Setting }
 import ./recommend { Recommendation }
 import ./region { Region }
 import ./report
@@ -43,8 +43,8 @@ pub fn svg(analysis: Analysis, labels: Labels) -> Text {
   }
 
   planned_box: Html = if trial is some(found) { trial_box(found, frame) } else { "" }
-  numbers = if trial is some(found) {
-    trial_marks(found, frame)
+  numbers = if trial is some(found) and chosen is some(today) {
+    trial_marks(found, frame.place(today.setting), frame)
   } else {
     suggestion_marks(analysis.suggestions, frame)
   }
@@ -163,10 +163,39 @@ fn suggestion_marks(suggestions: [Suggestion], frame: Frame) -> List<Html> {
   marks
 }
 
-fn trial_marks(trial: Trial, frame: Frame) -> List<Html> {
-  var marks = List<Html>()
-  for index, cut in trial.cuts { marks.push(placed(frame.place(cut), badge(index + 1))) }
+// A number that stands off from its corner is tied to it by a line.
+fn trial_marks(trial: Trial, star_place: Pixel, frame: Frame) -> List<Html> {
+  var marks = List<Html>(), gap = 0.0
+  while is_crowded(trial, gap, star_place, frame) { gap += 16.0 }
+  for index, cut in trial.cuts {
+    offset = outward(trial.box, cut, gap).text()
+    symbol: Html = if gap == 0.0 {
+      badge(index + 1)
+    } else {
+      "<path d='M0 0L{offset}' stroke='{suggestion_ink}'/><g transform='translate({offset})'>{badge(index + 1)}</g>"
+    }
+
+    marks.push(placed(frame.place(cut), symbol))
+  }
+
   marks
+}
+
+// Whether the numbers, this far out from their corners, would hide each other or the box, or lie
+// under the star.
+fn is_crowded(trial: Trial, gap: F64, star_place: Pixel, frame: Frame) -> Bool {
+  (low, high) = (frame.place(trial.box.low), frame.place(trial.box.high))
+  min(high.x - low.x, low.y - high.y) + 2.0 * gap < 28.0 or trial.cuts.any(cut => {
+    (corner, offset) = (frame.place(cut), outward(trial.box, cut, gap))
+    (corner.x + offset.x - star_place.x).hypot(corner.y + offset.y - star_place.y) < 20.0
+  })
+}
+
+fn outward(box: Rect, corner: Setting, gap: F64) -> Pixel {
+  Pixel {
+    x: if corner.speed == box.low.speed { -gap } else { gap },
+    y: if corner.power == box.low.power { gap } else { -gap },
+  }
 }
 
 fn placed(place: Pixel, symbol: Html) -> Html {

@@ -1,7 +1,7 @@
 import ./analysis as analyses { Request }
 import ./cuts { Cut }
-import ./drawing { is_at, is_moved, joins, shapes, symbols }
-import ./plane { Margin, Setting, Steps }
+import ./drawing { is_at, is_moved, joins, seen_at, shapes, symbols }
+import ./plane { Margin, Steps }
 import ./samples { at, cut_at, faster_job, grid, random_job }
 
 const labels = Labels { title: "Steel", speed: "Speed", power: "Power" }
@@ -197,4 +197,31 @@ test "a trial is drawn at its settings, and only what's tested is shaded" (seed:
     expect before.size == after.size
     for i, spot in before { expect is_moved(spot, log, after[i], shown) }
   }
+}
+
+// A number's circle is 20 pixels across.
+fn expect_readable_numbers(log: [Cut], request: Request) {
+  found = analyses.analyze(log, request)
+  trial = found.plan.trial() else return
+  picture = svg(found, labels)
+  var taken: List<drawing.Spot> = [seen_at(picture, star().text())]
+  for number in 1..=trial.cuts.size {
+    [x, y] = seen_at(picture, badge(number).text())
+    expect taken.all(other => (other[0] - x).hypot(other[1] - y) > 19.8)
+    expect 10.0 <= x <= 742.0 and 76.0 <= y <= 680.0
+    taken.push([x, y])
+  }
+}
+
+test "a trial's numbers stand off from a tiny box, and from a corner that's under the star" {
+  (margin, steps) = (Margin { speed: 5, power: 5 }, Steps { speed: 5, power: 5 })
+  request = Request { margin, steps, faster_within: each(at(6000, 1200), at(15, 20)) }
+  expect plot_of(grid(["cc", "cc"]), request).contains("<path d='M0 0L16.0 -16.0'")
+  expect_readable_numbers(grid(["cc", "cc"]), request)
+}
+
+test "no number of a trial is hidden by another, or by the star" (seed: u32) {
+  set_time_limit(120s)
+  (log, request) = faster_job(seed)
+  expect_readable_numbers(log, request)
 }
