@@ -39,3 +39,30 @@ grep -qx 'Recommended: speed 599993, power 400000' report
 "$PROGRAM" grid.csv -o grid.svg > report
 grep -qx 'Recommended: speed 400000, power 400000' report
 [ "$(grep -c 'class="test"' grid.svg)" = 40401 ]
+
+# Plans a trial within some seconds, logs its cuts as clean, and expects the promised setting.
+expect_promise_kept() {
+  seconds=$1 log=$2 margins=$3
+  shift 3
+  timeout "$seconds" "$PROGRAM" "$log" $margins --faster "$@" -o trial.svg > report
+  promised=$(sed -n 's/^  if all cut clean, the recommendation becomes //p' report)
+  [ -n "$promised" ]
+  sed -n 's/^  [1-4]\. speed \([0-9]*\), power \([0-9]*\)$/\1,\2,clean/p' report | cat "$log" - > later.csv
+  "$PROGRAM" later.csv $margins -o later.svg > report
+  grep -qx "Recommended: $promised" report
+}
+
+# 500 cuts with steps of 1, of which a rising band is clean.
+awk 'BEGIN {
+  print "speed,power,outcome"
+  for (i = 0; i < 500; i++) {
+    s = 1000 + i * 7919 % 39000
+    p = 500 + i * 4567 % 11000
+    printf "%d,%d,%s\n", s, p, (p > s / 4 + 3000 ? "burned" : (p < s / 4 ? "unfinished" : "clean"))
+  }
+}' > band.csv
+expect_promise_kept 5 band.csv '--speed-margin 200 --power-margin 100' --max-speed 60000 --max-power 12000
+
+# The same with a million powers to try at each speed, and then with 40,401 cuts as well.
+expect_promise_kept 20 band.csv '--speed-margin 1 --power-margin 1' --max-speed 1000000 --max-power 1000000
+expect_promise_kept 60 grid.csv '--speed-margin 7 --power-margin 7'
