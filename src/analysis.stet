@@ -122,6 +122,41 @@ pub fn analyze(log: [Cut], request: Request) -> Analysis {
   // None asks the machine for a speed or a power beyond those that it has been run at.
   claim every next in result.suggestions { is_in_tested_ranges(log, next.setting) }
 
+  // A trial is sought just when one was asked for, and there's a recommendation to beat.
+  claim (result.plan is :not_sought)
+    == (request.faster_within is none or result.verdict.recommendation() is none)
+  claim if result.plan is :none_within(limits) { request.faster_within == limits }
+
+  // It promises a faster setting, and the machine can make each of its cuts.
+  claim if result.plan is :found(planned) {
+    result.verdict.recommendation() is some(today) and planned.earns.speed > today.setting.speed
+  }
+
+  claim if result.plan is :found(planned) {
+    request.faster_within is some(limits) and every next in planned.cuts {
+      fit.is_on_steps(request.steps, next)
+        and next.speed <= limits.speed
+        and next.power <= limits.power
+    }
+  }
+
+  // None repeats a row of the log or another, and in all there are no more than were asked for.
+  claim if result.plan is :found(planned) {
+    every i, next in planned.cuts {
+      log.all(cut => cut.setting != next) and planned.cuts[..i].all(earlier => earlier != next)
+    }
+  }
+
+  claim if result.plan is :found(planned) {
+    planned.cuts.size + result.suggestions.size <= request.suggestions
+  }
+
+  // They're corners of a box in which no cut ever failed.
+  claim if result.plan is :found(planned) {
+    planned.cuts.all(next => planned.box.corners().has(next))
+      and log.all(cut => cut.outcome == :clean or not planned.box.has(cut.setting))
+  }
+
   // The plot and the report show each setting in the log, and a failed one never as clean.
   claim every cut in log {
     any test in result.mesh.tests { test.setting == cut.setting }

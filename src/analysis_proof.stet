@@ -1,4 +1,5 @@
-// Shows that the order of the rows never changes the answer.
+// Shows how two runs compare: that the order of the rows never changes the answer, that planning a
+// trial is no evidence, and that making its cuts earns what it promised.
 part of analysis
 
 pub proof fn row_order_is_ignored(a: [Cut], b: [Cut], request: Request) {
@@ -19,4 +20,33 @@ pub proof fn row_order_is_ignored(a: [Cut], b: [Cut], request: Request) {
 proof fn log_is_only_checked(a: [Cut], b: [Cut], mesh: Mesh, region: Region, request: Request) {
   require decide(a, mesh, region, request) returns _, decide(b, mesh, region, request) returns _
   claim decide(a, mesh, region, request) == decide(b, mesh, region, request)
+}
+
+pub proof fn a_plan_is_no_evidence(log: [Cut], request: Request, usual: Request) {
+  require log.size > 0, usual == Request { ..request, faster_within: none }
+  require analyze(log, request) returns _, analyze(log, usual) returns _
+  claim analyze(log, request).verdict == analyze(log, usual).verdict
+  claim analyze(log, request).region == analyze(log, usual).region
+  claim analyze(log, request).mesh == analyze(log, usual).mesh
+  claim analyze(log, request).cut_count == analyze(log, usual).cut_count
+  claim analyze(log, request).plan is :found(_)
+    or analyze(log, request).suggestions == analyze(log, usual).suggestions
+}
+
+// The second run has the same margins and steps, but needn't ask for another trial.
+pub proof fn a_promise_is_kept(
+  log: [Cut],
+  request: Request,
+  planned: trial.Trial,
+  later: [Cut],
+  again: Request,
+) {
+  require log.size > 0, later.size > 0
+  require analyze(log, request) returns _, analyze(later, again) returns _
+  require analyze(log, request).plan == :found(planned)
+  require survey.is_logged_clean(log, planned.cuts, later)
+  require again.margin == request.margin and again.steps == request.steps
+  claim analyze(later, again).verdict is :fastest(chosen) and chosen.setting == planned.earns
+
+  survey.with_clean_is_a_merge(log, planned.cuts, later)
 }

@@ -113,3 +113,26 @@ proof fn has_the_same_tests(a: [Cut], b: [Cut]) {
   require every cut in b { a.has(cut) }
   claim every test in merge(a) { merge(b).has(test) }
 }
+
+// Adding tests as clean is the same as merging a log that has them too, among its rows anywhere.
+pub proof fn with_clean_is_a_merge(log: [Cut], settings: [Setting], later: [Cut]) {
+  require is_logged_clean(log, settings, later)
+  require every i, next in settings {
+    log.all(cut => cut.setting != next) and settings[..i].all(earlier => earlier != next)
+  }
+
+  require with_clean(merge(log), settings) returns _, merge(later) returns _
+  claim with_clean(merge(log), settings) == merge(later)
+
+  (added, merged) = (with_clean(merge(log), settings), merge(later))
+  prove every test in added { merged.has(test) }
+  prove every test in merged { added.has(test) }
+  same_members_sorted(added, merged, comes_before)
+}
+
+// The later log has the earlier one's rows, a clean cut at each of these settings, and no others.
+pub spec fn is_logged_clean(log: [Cut], settings: [Setting], later: [Cut]) -> Bool {
+  log.all(cut => later.has(cut))
+    and settings.all(setting => later.has(Cut { setting, outcome: :clean }))
+    and later.all(cut => log.has(cut) or (cut.outcome == :clean and settings.has(cut.setting)))
+}

@@ -4,7 +4,7 @@ import ./plane { Level, Margin, Rect, Setting, Steps }
 import ./promising
 import ./recommend { Recommendation }
 import ./region as regions
-import ./survey
+import ./survey { Test }
 
 // The cuts are the box's untested corners. If they all cut clean, `earns` is recommended.
 pub data Trial { box: Rect, cuts: List<Setting>, earns: Setting }
@@ -15,8 +15,30 @@ pub fn Plan.trial(self) -> Trial? {
   if self is :found(trial) { trial } else { none }
 }
 
+// The box is fit to try, and the cuts are different corners of it that haven't been tested.
+pub spec fn Trial.is_sound(self, tests: [Test], steps: Steps, limits: Setting) -> Bool {
+  promising.is_fit_to_try(@box, tests, steps, limits)
+    and @cuts.size <= 4
+    and (every cut in @cuts { @box.corners().has(cut) })
+    and (every cut in @cuts {
+      every test in tests { test.setting != cut }
+    })
+    and (every i, cut in @cuts {
+      every earlier in @cuts[..i] { earlier != cut }
+    })
+}
+
 // Looks for a trial that would beat today's recommendation, within the machine's limits.
 pub fn plan(mesh: Mesh, today: Recommendation, steps: Steps, limits: Setting) -> Plan {
+  require today.setting.speed % steps.speed == 0
+  claim result is :found(_) or result == :none_within(limits)
+  claim if result is :found(trial) {
+    trial.is_sound(mesh.tests, steps, limits)
+      and trial.earns.speed > today.setting.speed
+      and recommended_if_clean(mesh, trial.cuts, today.margin, steps) returns _
+      and recommended_if_clean(mesh, trial.cuts, today.margin, steps)?.setting == trial.earns
+  }
+
   for speed in reverse faster_speeds(today.setting.speed, steps, limits) {
     if trial_at(mesh, speed, today.margin, steps, limits) is some(trial) { return :found(trial) }
   }
@@ -26,6 +48,9 @@ pub fn plan(mesh: Mesh, today: Recommendation, steps: Steps, limits: Setting) ->
 
 // Today's speed plus 1, 2, 4, 8 and so on steps, up to the limit.
 fn faster_speeds(today: Level, steps: Steps, limits: Setting) -> List<Level> {
+  require today % steps.speed == 0
+  claim every speed in result { speed > today and speed % steps.speed == 0 }
+
   var speeds = List<Level>(), gain: Int = steps.speed
   while today + gain <= limits.speed {
     speeds.push(today + gain)
@@ -37,6 +62,14 @@ fn faster_speeds(today: Level, steps: Steps, limits: Setting) -> List<Level> {
 
 // The trial at the middle promising power, if it would earn this speed or a faster one.
 fn trial_at(mesh: Mesh, speed: Level, margin: Margin, steps: Steps, limits: Setting) -> Trial? {
+  require speed % steps.speed == 0
+  claim if result is some(trial) {
+    trial.is_sound(mesh.tests, steps, limits)
+      and trial.earns.speed >= speed
+      and recommended_if_clean(mesh, trial.cuts, margin, steps) returns _
+      and recommended_if_clean(mesh, trial.cuts, margin, steps)?.setting == trial.earns
+  }
+
   reach = Margin {
     speed: margin.speed.round_up(steps.speed),
     power: margin.power.round_up(steps.power),
@@ -58,7 +91,7 @@ fn untested_corners(mesh: Mesh, box: Rect) -> List<Setting> {
 
 // New cuts can widen the tested ranges, which changes every distance, so all the triangles are made
 // afresh, as a new run would make them.
-fn recommended_if_clean(
+pub fn recommended_if_clean(
   mesh: Mesh,
   cuts: [Setting],
   margin: Margin,
