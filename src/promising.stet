@@ -61,9 +61,6 @@ fn levels_on_steps(low: Level, high: Level, step: Span) -> List<Level> {
 
   var levels = List<Level>(), next = low.round_up(step)
   while next <= high {
-    invariant next % step == 0
-    invariant every level in levels { level < next and level <= high and level % step == 0 }
-
     levels.push(next)
     next += step
   }

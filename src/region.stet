@@ -256,6 +256,8 @@ fn halves(settings: Rect, scale: Scale, steps: Steps) -> [Rect; 2] {
   up = (high.power - low.power) / steps.power
   if (high.speed - low.speed) * scale.power >= (high.power - low.power) * scale.speed {
     speed = low.speed + across / 2 * steps.speed
+
+    // No step falls between the halves.
     proof splits_between_steps(low.speed, high.speed, steps.speed, speed)
     [
       Rect { low, high: Setting { ..high, speed } },

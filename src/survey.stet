@@ -104,7 +104,7 @@ pub proof fn same_rows_merge_alike(a: [Cut], b: [Cut]) {
 
   // Each list has all of the other's tests, and both are sorted.
   has_the_same_tests(b, a)
-  has_the_same_tests(a, b)
+  has_the_same_tests(a, b)  // And the other way around.
   same_members_sorted(merge(a), merge(b), comes_before)
 }
 
