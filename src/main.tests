@@ -223,6 +223,22 @@ test "the README's example" with scenarios {
   })
 }
 
+test "the README's trial" with scenarios {
+  with_tool(() => {
+    ending = """
+      Test next, to go faster:
+        1. speed 3750, power 2250
+        2. speed 3750, power 2450
+        3. speed 4150, power 2250
+        4. speed 4150, power 2450
+        if all cut clean, the recommendation becomes speed 3950, power 2350
+
+      """
+    options = "--speed-margin 200 --power-margin 100 --speed-step 50 --power-step 50 --faster"
+    expect run_command("- {options} -o window.svg", input: mild_steel).stdout.ends_with(ending)
+  })
+}
+
 fn command_line(request: Request) -> Text {
   var line = "--speed-step {request.steps.speed} --power-step {request.steps.power}"
   if request.margin is some(margin) {
