@@ -34,8 +34,8 @@
 - Of different failures at one setting, the worst is shown: unfinished, then burned, then burred.
 - Distances are measured with each axis stretched to its tested range, so units don't matter.
 - Where a grid cell could be split either way, the diagonal joins like outcomes, failures first.
-- Failure may begin anywhere between a clean test and a failed neighbor, so only triangles with three
-  clean corners are dependable. One is trusted even right beside a failure.
+- Failure may begin anywhere between a clean test and a failed neighbor, so only triangles with
+  three clean corners are dependable. One is trusted even right beside a failure.
 - A margin box may touch the dependable region's outline, but not cross it.
 - Of equally fast settings, the one with most room in power wins, and then the lowest power.
 - With no margins, room is the same share of the tested range on both axes, rounded up, and the
