@@ -1,9 +1,14 @@
 # Notes
 
 ## Open questions about the spec
-- **Is a limit below the log still bad input when nothing is recommended?** `--faster` changes
-  nothing then, but a limit can't be below the highest value in the log. It's refused either way,
-  since the log or the option has a mistake in it.
+- **What should `--back-off` do when no power keeps the margin at the backed-off speed?** The ticket
+  says to recommend that speed, but its box may hold a failed test or leave the tested area, and
+  rules 1 and 2 come first. It takes the fastest slower speed that does keep the margin, which may
+  be far more than N percent down.
+- **And when no slower speed keeps it either?** Nothing is recommended, and the exit code is 1. The
+  report gives the setting that a run without `--back-off` would. Recommending that one would keep
+  rule 6 as it is without the option, but a shop that asked to back off would be sent to full speed,
+  against rule 12.
 
 ## Rules that must always hold
 1. The recommended setting's margin box never contains a failed test, even on its edge.
@@ -13,15 +18,19 @@
 4. Suggested tests and the recommended setting fall on the machine's whole-number steps.
 5. A suggested test never repeats an existing test, or another suggestion, and there are never more
    than were asked for.
-6. No faster setting keeps the margin, and if any setting keeps it, one is recommended.
+6. No faster setting keeps the margin, and if any setting keeps it, one is recommended. With
+   `--back-off`, both hold among the settings that rule 12 allows.
 7. The order of the rows never changes the answer.
 8. Every cut in the log is read, or the log is refused.
 9. If a trial's cuts are logged as clean, a run with the same margins and steps recommends exactly
-   the setting that was promised, and it's faster than today's.
+   the setting that was promised, and it's faster than today's. `--back-off` starts from that one.
 10. A trial's cuts are suggested tests, so rules 4 and 5 hold for them. They never exceed the
     machine's limits, and no other suggestion leaves the tested ranges.
 11. A planned cut is no evidence. Today's recommendation, regions, counts and exit code are the same
     with `--faster` as without.
+12. With `--back-off N`, the recommended speed is at least N percent below the one without it.
+13. `--back-off` changes no count, region or suggested test. If nothing would be recommended without
+    it, it changes nothing.
 
 ## Other rules that a user would notice
 - The log's separator may be a comma, semicolon, tab or bar. Case, spaces around cells, blank rows
@@ -38,6 +47,8 @@
   three clean corners are dependable. One is trusted even right beside a failure.
 - A margin box may touch the dependable region's outline, but not cross it.
 - Of equally fast settings, the one with most room in power wins, and then the lowest power.
+- `--back-off` settles the speed first. It keeps the power if that keeps the margin at the new speed,
+  even where another has more room. If not, the power is chosen as in the line above.
 - With no margins, room is the same share of the tested range on both axes, rounded up, and the
   fastest setting with the most room wins.
 - If the margin doesn't fit, nothing is recommended. The report gives the widest that does fit, in
@@ -56,6 +67,7 @@
   it takes the middle promising power, or the lower of the two middle ones. The cuts are that box's
   corners that aren't in the log, and they're the trial if a run with them added as clean would
   recommend that speed or a faster one. No other speed or power is tried.
+- A limit below the log's highest value is bad input, even when nothing is recommended.
 - A trial's cuts replace the usual suggestions, or the line that every test is clean. They're
   ordered by speed, then power. The setting that they'd earn needn't be the middle of their box.
 - With no trial, the report gives the limits in force, and the rest is as usual. If nothing is
