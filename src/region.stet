@@ -95,6 +95,34 @@ pub fn Region.fit_at_speed(self, speed: Level, margin: Margin, steps: Steps) -> 
   @search(Rect { low: Setting { ..low, speed }, high: Setting { ..high, speed } }, margin, steps)
 }
 
+// The same, among the settings that are no faster than a speed on the machine's steps.
+pub fn Region.fastest_up_to(self, speed: Level, margin: Margin, steps: Steps) -> Setting? {
+  require speed % steps.speed == 0
+  claim if result is some(found) {
+    found.speed <= speed and fit.keeps(self, steps, found, margin)
+  }
+
+  claim every other: Setting {
+    if other.speed <= speed and fit.keeps(self, steps, other, margin) {
+      result is some(found) and not beats(other, found)
+    }
+  }
+
+  Rect { low, high } = try @candidates(margin, steps)
+  if speed < low.speed { return none }
+  @search(Rect { low, high: Setting { ..high, speed: min(high.speed, speed) } }, margin, steps)
+}
+
+// Whether the setting is on the machine's steps, and its margin box lies in the region.
+pub fn Region.fits(self, setting: Setting, margin: Margin, steps: Steps) -> Bool {
+  claim result == fit.keeps(self, steps, setting, margin)
+
+  steps.allow(setting)
+    and @candidates(margin, steps) is some(settings)
+    and settings.has(setting)
+    and @search(Rect.at(setting), margin, steps) is not none
+}
+
 spec fn beats(a: Setting, b: Setting) -> Bool {
   a.speed > b.speed or (a.speed == b.speed and a.power < b.power)
 }

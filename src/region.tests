@@ -52,3 +52,28 @@ test "the largest range is searched to the unit" {
   expect region.fastest(both(250_000), Steps {}) == at(250_000, 750_000)
   expect region.fastest(both(1_000_000), Steps {}) is none
 }
+
+test "a search up to a speed passes over a faster island, and the gap before it" {
+  region = region_of(grid(["cccrcc", "cccrcc"]))
+  expect [99, 45, 44, 15, 14, 5, 4].map(speed => region.fastest_up_to(speed, both(5), Steps {}))
+    == [at(45, 5), at(45, 5), at(15, 5), at(15, 5), at(14, 5), at(5, 5), none]
+}
+
+test "the model agrees on each setting, and on the fastest up to each speed" {
+  seed = each(0..24)
+  mesh = meshes.triangulate(survey.merge(random_log(u64(seed))))
+  region = dependable(mesh)
+  margin = Margin { speed: 1 + seed % 3, power: 1 + seed / 3 % 2 }
+  steps = Steps { speed: 1 + seed / 6 % 2, power: 1 + seed / 12 }
+  var fastest: Setting? = none
+  for speed in 0..25 {
+    for power in reverse 0..25 {
+      is_on_steps = speed % steps.speed == 0 and power % steps.power == 0
+      fits = is_on_steps and model.fits(mesh, at(speed, power), margin)
+      expect region.fits(at(speed, power), margin, steps) == fits
+      if fits { fastest = at(speed, power) }
+    }
+
+    if speed % steps.speed == 0 { expect region.fastest_up_to(speed, margin, steps) == fastest }
+  }
+}
