@@ -28,15 +28,19 @@ pub spec fn is_sound(chosen: Recommendation, log: [Cut], steps: Steps) -> Bool {
     and safety.stays_in_tested_area(log, chosen.setting, room)
 }
 
-// It keeps its margin and its room in power. No faster setting keeps that margin, and none as fast
-// has more room in power, or as much at a lower power.
+// No faster setting keeps its margin, and it's the best of those that are as fast.
 pub spec fn is_best(chosen: Recommendation, region: Region, steps: Steps) -> Bool {
+  has_most_room(chosen, region, steps) and every other: Setting {
+    if fit.keeps(region, steps, other, chosen.margin) { other.speed <= chosen.setting.speed }
+  }
+}
+
+// It keeps its margin and its room in power. No setting at its speed has more room in power, or as
+// much at a lower power.
+pub spec fn has_most_room(chosen: Recommendation, region: Region, steps: Steps) -> Bool {
   Recommendation { setting, margin, power_room } = chosen
   fit.keeps(region, steps, setting, margin)
     and fit.keeps(region, steps, setting, Margin { ..margin, power: power_room })
-    and every other: Setting {
-      if fit.keeps(region, steps, other, margin) { other.speed <= setting.speed }
-    }
     and every other: Setting {
       every power: Span {
         if other.speed == setting.speed
@@ -55,6 +59,13 @@ fn Recommendation.passes_check(self, log: [Cut], mesh: Mesh, steps: Steps) -> Bo
     and safety.is_safe(log, mesh.triangles, Rect.at(@setting).grown(@room()))
 }
 
+pub fn Recommendation.checked(self, log: [Cut], mesh: Mesh, steps: Steps) -> Recommendation {
+  claim result == self and is_sound(self, log, steps)
+
+  if not @passes_check(log, mesh, steps) { panic("the search chose a setting that isn't safe") }
+  self
+}
+
 // Returns the fastest setting that keeps the margin. Among equally fast ones, it's the one with the
 // most room for error in power.
 pub fn choose(
@@ -71,12 +82,7 @@ pub fn choose(
     fit.none_keeps(region, steps, margin)
   }
 
-  chosen = try fastest_with_most_room(region, margin, steps)
-  if not chosen.passes_check(log, mesh, steps) {
-    panic("the search chose a setting that isn't safe")
-  }
-
-  chosen
+  (try fastest_with_most_room(region, margin, steps)).checked(log, mesh, steps)
 }
 
 // The same choice, not yet checked against a log.
@@ -87,21 +93,35 @@ pub fn fastest_with_most_room(region: Region, margin: Margin, steps: Steps) -> R
     fit.none_keeps(region, steps, margin)
   }
 
-  top_speed = (try region.fastest(margin, steps)).speed
+  most_room_beside(try region.fastest(margin, steps), region, margin, steps)
+}
+
+// Of the settings at the same speed as one that keeps the margin, returns the one with the most
+// room for error in power.
+pub fn most_room_beside(
+  found: Setting,
+  region: Region,
+  margin: Margin,
+  steps: Steps,
+) -> Recommendation {
+  proved require fit.keeps(region, steps, found, margin)
+  claim result.setting.speed == found.speed and result.margin == margin
+  claim has_most_room(result, region, steps)
+
   spec var too_much = max_level + 1
   room = last_where(margin.power, max_level, power => {
     invariant every other: Setting {
-      if too_much <= max_level and other.speed == top_speed {
+      if too_much <= max_level and other.speed == found.speed {
         not fit.keeps(region, steps, other, Margin { ..margin, power: too_much })
       }
     }
 
-    fits = region.fit_at_speed(top_speed, Margin { ..margin, power }, steps) is not none
+    fits = region.fit_at_speed(found.speed, Margin { ..margin, power }, steps) is not none
     spec too_much = if fits { too_much } else { power }
     fits
   })
 
-  setting = region.fit_at_speed(top_speed, Margin { ..margin, power: room }, steps)
+  setting = region.fit_at_speed(found.speed, Margin { ..margin, power: room }, steps)
     else panic("that margin fits")
   proof fit.smaller_margins_fit(region, steps, margin)
 
@@ -159,7 +179,7 @@ fn shrunk(shape: Margin, size: Span) -> Margin {
 }
 
 // Bisects for the last number that passes a test. `low` passes, and none passes after one fails.
-fn last_where(low: Span, high: Span, passes: fn(Span) -> Bool) -> Span {
+pub fn last_where(low: Span, high: Span, passes: fn(Span) -> Bool) -> Span {
   var good = low, bad: Int = high + 1
   while bad - good > 1 {
     middle = (good + bad) / 2

@@ -1,0 +1,90 @@
+// Backs off from the fastest setting by a percent of its speed.
+import ./fit
+import ./plane { Level, Margin, Setting, Span, Steps, max_level }
+import ./recommend { Recommendation }
+import ./region { Region }
+
+pub type Percent = Int where 1 <= it <= 50
+
+// `fastest` is what would be recommended without backing off.
+pub data BackOff { fastest: Recommendation, percent: Percent }
+
+// Whether the speed has dropped by at least the percent.
+pub spec fn BackOff.allows(self, setting: Setting) -> Bool {
+  100 * (@fastest.setting.speed - setting.speed) >= @percent * @fastest.setting.speed
+}
+
+// It's slow enough, and no faster setting that's slow enough keeps the margin. The power only
+// changes if the old one wouldn't keep the margin at that speed.
+pub spec fn BackOff.leads_to(self, chosen: Recommendation, region: Region, steps: Steps) -> Bool {
+  same_power = Setting { ..@fastest.setting, speed: chosen.setting.speed }
+  chosen.margin == @fastest.margin
+    and @allows(chosen.setting)
+    and (every other: Setting {
+      if @allows(other) and fit.keeps(region, steps, other, chosen.margin) {
+        other.speed <= chosen.setting.speed
+      }
+    })
+    and if fit.keeps(region, steps, same_power, chosen.margin) {
+      chosen.setting == same_power and has_exact_room(chosen, region, steps)
+    } else {
+      recommend.has_most_room(chosen, region, steps)
+    }
+}
+
+// No setting that's slow enough keeps the margin.
+pub spec fn BackOff.leads_nowhere(self, region: Region, steps: Steps) -> Bool {
+  every other: Setting {
+    if @allows(other) { not fit.keeps(region, steps, other, @fastest.margin) }
+  }
+}
+
+// It keeps its room in power, and no more.
+spec fn has_exact_room(chosen: Recommendation, region: Region, steps: Steps) -> Bool {
+  every power: Span {
+    fit.keeps(region, steps, chosen.setting, Margin { ..chosen.margin, power })
+      == (power <= chosen.power_room)
+  }
+}
+
+// Returns the setting to recommend instead, not yet checked against a log. A slower cut isn't
+// always a safer one, so the margin may call for another power, or for a speed that's slower still.
+pub fn BackOff.choose(self, region: Region, steps: Steps) -> Recommendation? {
+  claim if result is some(chosen) {
+    @leads_to(chosen, region, steps)
+  } else {
+    @leads_nowhere(region, steps)
+  }
+
+  margin = @fastest.margin
+  found = try region.fastest_up_to(@top_speed(steps), margin, steps)
+  same_power = Setting { ..@fastest.setting, speed: found.speed }
+  if region.fits(same_power, margin, steps) {
+    with_its_room(same_power, region, margin, steps)
+  } else {
+    recommend.most_room_beside(found, region, margin, steps)
+  }
+}
+
+// The fastest speed with the percent taken off, rounded down to a step.
+fn BackOff.top_speed(self, steps: Steps) -> Level {
+  claim result % steps.speed == 0
+  claim every setting: Setting {
+    if setting.speed % steps.speed == 0 { @allows(setting) == (setting.speed <= result) }
+  }
+
+  reduced = @fastest.setting.speed * (100 - @percent) / 100
+  reduced / steps.speed * steps.speed
+}
+
+fn with_its_room(setting: Setting, region: Region, margin: Margin, steps: Steps) -> Recommendation {
+  proved require fit.keeps(region, steps, setting, margin)
+  claim result.setting == setting and result.margin == margin
+  claim has_exact_room(result, region, steps)
+
+  power_room = recommend.last_where(margin.power, max_level, power => {
+    region.fits(setting, Margin { ..margin, power }, steps)
+  })
+
+  Recommendation { setting, margin, power_room }
+}
