@@ -1,4 +1,5 @@
 // Everything that the report and the plot show.
+import ./back_off { BackOff, Percent }
 import ./cuts { Cut }
 import ./fit
 import ./mesh as meshes { Mesh }
@@ -17,19 +18,24 @@ pub data Request {
   steps: Steps = Steps {},
   suggestions: Size = 5,
   faster_within: Setting? = none,  // The machine's limits, if a faster trial is wanted.
-} where faster_within is none or (margin is not none and suggestions >= 4)
+  back_off: Percent? = none,       // How far below the fastest speed to stay.
+}
+  where faster_within is none or (margin is not none and suggestions >= 4),
+    back_off is none or (margin is not none and faster_within is none)
 
 pub type Verdict =
   | fastest(Recommendation)
   | roomiest(Recommendation)
+  | backed_off(Recommendation, BackOff)
+  | none_slower(BackOff)
   | too_wide(requested: Margin, widest: Margin)
   | no_room
   | no_region
 
 pub fn Verdict.recommendation(self) -> Recommendation? {
   match self {
-    :fastest(chosen) | :roomiest(chosen) => chosen
-    :too_wide(_, _) | :no_room | :no_region => none
+    :fastest(chosen) | :roomiest(chosen) | :backed_off(chosen, _) => chosen
+    :none_slower(_) | :too_wide(_, _) | :no_room | :no_region => none
   }
 }
 
@@ -46,7 +52,17 @@ pub data Analysis {
 spec fn Verdict.is_true_of(self, region: Region, tested: Rect, request: Request) -> Bool {
   steps = request.steps
   match self {
-    :fastest(chosen) => request.margin == chosen.margin and recommend.is_best(chosen, region, steps)
+    :fastest(chosen) => request.back_off is none and is_fastest_for(chosen, region, request)
+    :backed_off(chosen, from) => {
+      request.back_off == from.percent
+        and is_fastest_for(from.fastest, region, request)
+        and from.leads_to(chosen, region, steps)
+    }
+    :none_slower(from) => {
+      request.back_off == from.percent
+        and is_fastest_for(from.fastest, region, request)
+        and from.leads_nowhere(region, steps)
+    }
     :roomiest(chosen) => {
       request.margin is none
         and fit.is_widest(region, steps, chosen.margin, ranges_of(tested))
@@ -62,6 +78,10 @@ spec fn Verdict.is_true_of(self, region: Region, tested: Rect, request: Request)
     }
     :no_region => region.triangles.size == 0
   }
+}
+
+spec fn is_fastest_for(chosen: Recommendation, region: Region, request: Request) -> Bool {
+  request.margin == chosen.margin and recommend.is_best(chosen, region, request.steps)
 }
 
 spec fn ranges_of(tested: Rect) -> Margin {
@@ -87,7 +107,7 @@ pub fn analyze(log: [Cut], request: Request) -> Analysis {
       and (request.margin is none or request.margin == chosen.margin)
   }
 
-  // It's the best setting there is, and there's only no recommendation if no setting fits.
+  // It's the best setting that the request allows, and there's only none if no such setting fits.
   claim result.verdict.is_true_of(result.region, result.mesh.bounds, request)
 
   // The region is the mesh's clean triangles, and no cut at a corner of one ever failed.
@@ -199,7 +219,10 @@ fn decide(log: [Cut], mesh: Mesh, region: Region, request: Request) -> Verdict {
   proof fit.smaller_margins_fit(region, steps, Margin { speed: 1, power: 1 })
   if request.margin is some(margin) {
     if recommend.choose(log, mesh, region, margin, steps) is some(chosen) {
-      return :fastest(chosen)
+      percent = request.back_off else return :fastest(chosen)
+      from = BackOff { fastest: chosen, percent }
+      slower = from.choose(region, steps) else return :none_slower(from)
+      return :backed_off(slower.checked(log, mesh, steps), from)
     }
 
     widest = recommend.widest_margin(region, margin, steps) else return :no_room

@@ -81,6 +81,7 @@ fn judged(log: [Cut], request: Request) -> Text {
       judge.expect_best(chosen)
       "roomiest"
     }
+    :backed_off(_, _) | :none_slower(_) => panic("no back-off was asked for")
     :too_wide(requested, widest) => {
       expect request.margin == requested and not judge.finds_room_for(requested)
       judge.expect_widest(widest, [requested.speed, requested.power])

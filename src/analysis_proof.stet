@@ -33,7 +33,8 @@ pub proof fn a_plan_is_no_evidence(log: [Cut], request: Request, usual: Request)
     or analyze(log, request).suggestions == analyze(log, usual).suggestions
 }
 
-// The second run has the same margins and steps, but needn't ask for another trial.
+// The second run has the same margins and steps, but needn't ask for another trial. If it backs
+// off, it starts from the promised setting.
 pub proof fn a_promise_is_kept(
   log: [Cut],
   request: Request,
@@ -46,7 +47,13 @@ pub proof fn a_promise_is_kept(
   require analyze(log, request).plan == :found(planned)
   require survey.is_logged_clean(log, planned.cuts, later)
   require again.margin == request.margin and again.steps == request.steps
-  claim analyze(later, again).verdict is :fastest(chosen) and chosen.setting == planned.earns
+  claim match analyze(later, again).verdict {
+    :fastest(chosen) => chosen.setting == planned.earns
+    :backed_off(_, from) | :none_slower(from) => {
+      again.back_off is not none and from.fastest.setting == planned.earns
+    }
+    else => false
+  }
 
   survey.with_clean_is_a_merge(log, planned.cuts, later)
 }

@@ -3,6 +3,7 @@ import cli
 import io
 import system
 import ./analysis { Analysis, Request }
+import ./back_off { Percent }
 import ./cuts { BadLog, Cut }
 import ./plane { Level, Margin, Rect, Setting, Span, Steps }
 import ./plot { Labels }
@@ -18,6 +19,7 @@ data Options {
   speed_step: Span = 1,  // the machine's speeds are multiples of this
   power_step: Span = 1,  // the machine's powers are multiples of this
   suggest: Size = 5,  // how many further tests to suggest, at most
+  back_off: Percent?,  // recommend a speed at least this percent below the fastest, from 1 to 50
   faster: Bool,  // suggest a trial that would earn a faster setting; this needs both margins
   max_speed: Span?,  // the machine's top speed, for --faster; by default, the log's highest
   max_power: Span?,  // the machine's top power, for --faster; by default, the log's highest
@@ -25,7 +27,10 @@ data Options {
   speed_label: Text = "Speed",  // the name of the speed axis, with its unit if you like
   power_label: Text = "Power",  // the name of the power axis
 }
-  where not faster or (speed_margin is not none and power_margin is not none),
+  where back_off is none or (speed_margin is not none and power_margin is not none),
+    "--back-off needs both --speed-margin and --power-margin",
+    back_off is none or not faster, "--back-off can't be given with --faster",
+    not faster or (speed_margin is not none and power_margin is not none),
     "--faster needs both --speed-margin and --power-margin",
     not faster or suggest >= 4, "--faster needs a --suggest of 4 or more",
     faster or max_speed is none, "--max-speed needs --faster",
@@ -36,7 +41,13 @@ Options is cli.Cli { file as "FILE", out as "-o --out" }
 
 fn Options.request(self, log: [Cut]) -> Request {
   steps = Steps { speed: @speed_step, power: @power_step }
-  Request { margin: @margin(), steps, suggestions: @suggest, faster_within: @limits(log) }
+  Request {
+    margin: @margin(),
+    steps,
+    suggestions: @suggest,
+    faster_within: @limits(log),
+    back_off: @back_off,
+  }
 }
 
 fn Options.limits(self, log: [Cut]) -> Setting? {

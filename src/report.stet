@@ -1,5 +1,6 @@
 // Puts an analysis into words.
 import ./analysis { Analysis, Verdict }
+import ./back_off { BackOff }
 import ./cuts { Outcome }
 import ./plane { Margin, Setting }
 import ./recommend { Recommendation }
@@ -18,6 +19,14 @@ pub fn text(analysis: Analysis) -> Text {
 pub fn setting_text(setting: Setting) -> Text { "speed {setting.speed}, power {setting.power}" }
 
 fn margin_text(margin: Margin) -> Text { "±{margin.speed} speed and ±{margin.power} power" }
+
+fn recommendation_text(chosen: Recommendation) -> Text {
+  "Recommended: {setting_text(chosen.setting)}, with a margin of {margin_text(chosen.margin)}"
+}
+
+fn back_off_text(from: BackOff) -> Text {
+  "at least {from.percent}% below speed {from.fastest.setting.speed}"
+}
 
 fn test_lines(analysis: Analysis) -> List<Text> {
   tests = analysis.mesh.tests
@@ -40,8 +49,10 @@ fn test_lines(analysis: Analysis) -> List<Text> {
 // The verdict in one line, for the top of the plot.
 pub fn headline(verdict: Verdict) -> Text {
   match verdict {
-    :fastest(chosen) | :roomiest(chosen) => {
-      "Recommended: {setting_text(chosen.setting)}, with a margin of {margin_text(chosen.margin)}"
+    :fastest(chosen) | :roomiest(chosen) => recommendation_text(chosen)
+    :backed_off(chosen, from) => "{recommendation_text(chosen)}, backed off {from.percent}%"
+    :none_slower(from) => {
+      "No setting {back_off_text(from)} keeps {margin_text(from.fastest.margin)}."
     }
     :too_wide(requested, _) => "No setting on the machine's steps keeps {margin_text(requested)}."
     :no_room => "No setting on the machine's steps has a margin on both axes."
@@ -53,6 +64,13 @@ fn verdict_lines(verdict: Verdict) -> List<Text> {
   match verdict {
     :fastest(chosen) => recommendation_lines(chosen, "the fastest setting that keeps")
     :roomiest(chosen) => recommendation_lines(chosen, "the setting with the most room:")
+    :backed_off(chosen, from) => {
+      recommendation_lines(chosen, "{back_off_text(from)}, the fastest that keeps")
+    }
+    :none_slower(from) => [
+      headline(verdict),
+      "  without --back-off, the recommendation is {setting_text(from.fastest.setting)}",
+    ]
     :too_wide(_, widest) => [
       headline(verdict),
       "  in those proportions, the most that fits is {margin_text(widest)}",
