@@ -1,6 +1,6 @@
 import ./exact_model { fits, tested_range, tested_spans }
 import ./model
-import ./samples { at, cut_at, grid, random_job, random_log }
+import ./samples { at, back_off_job, cut_at, grid, random_job, random_log }
 
 // Every multiple of the step in the range. If there are more than about 20, it's that many spread
 // over the range, and those next to the level that was chosen.
@@ -46,6 +46,26 @@ fn Judge.expect_best(self, chosen: Recommendation) {
       expect not fits(@mesh, rival, Margin { ..margin, power: to_win })
     }
   }
+}
+
+// A backed-off setting only competes with those that are as slow as was asked.
+fn Judge.up_to(self, speed: Int) -> Judge {
+  Judge { ..self, rivals: @rivals.filter(rival => rival.speed <= speed) }
+}
+
+// Returns which dials had to move, once the model has agreed with the setting.
+fn Judge.expect_backed_off(self, chosen: Recommendation, fastest: Setting) -> Text {
+  Recommendation { setting, margin, power_room } = chosen
+  if not fits(@mesh, at(setting.speed, fastest.power), margin) {
+    @expect_best(chosen)
+    return "both dials"
+  }
+
+  expect setting.power == fastest.power and power_room >= margin.power
+  expect fits(@mesh, setting, Margin { ..margin, power: power_room })
+  expect not fits(@mesh, setting, Margin { ..margin, power: power_room + 1 })
+  expect @rivals.all(rival => rival.speed <= setting.speed or not fits(@mesh, rival, margin))
+  "one dial"
 }
 
 fn in_proportion(shape: [Int; 2], size: Int) -> Margin {
@@ -110,6 +130,47 @@ test "the model agrees with many verdicts of each kind" {
   }
 
   expect counts.size == 5 and counts.values().all(count => count >= 20)
+}
+
+// Compares a run that backs off with one that doesn't, and returns what backing off did.
+fn judged_back_off(log: [Cut], request: Request) -> Text {
+  found = analyze(log, request)
+  usual = analyze(log, Request { ..request, back_off: none })
+  expect found == Analysis { ..usual, verdict: found.verdict }
+  :fastest(fastest) = usual.verdict else {
+    expect found.verdict == usual.verdict
+    return "no change"
+  }
+
+  percent = request.back_off else panic("the job backs off")
+  from = BackOff { fastest, percent }
+  top_speed = fastest.setting.speed * (100 - percent) / 100
+  judge = Judge(log, request.steps, found).up_to(top_speed)
+  chosen = found.verdict.recommendation() else {
+    expect found.verdict == :none_slower(from) and not judge.finds_room_for(fastest.margin)
+    return "none slower"
+  }
+
+  expect found.verdict == :backed_off(chosen, from) and chosen.margin == fastest.margin
+  expect chosen.setting.speed <= top_speed
+  judge.expect_backed_off(chosen, fastest.setting)
+}
+
+test "the model agrees with a back-off, on any range and steps" (seed: u32) {
+  set_time_limit(120s)
+  (log, request) = back_off_job(seed)
+  _ = judged_back_off(log, request)
+}
+
+test "the model agrees with many back-offs of each kind" {
+  set_time_limit(120s)
+  var counts = Map<Text, Int>()
+  for seed in 0..800 {
+    (log, request) = back_off_job(u64(seed))
+    counts.increment(judged_back_off(log, request))
+  }
+
+  expect counts.size == 4 and counts.values().all(count => count >= 20)
 }
 
 test "the exact model agrees with the one that clips areas" {

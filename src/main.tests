@@ -1,6 +1,6 @@
 // These tests run the real main on a simulated machine.
 import server/scenarios { CommandResult, read_file, run_command, write_file }
-import ./samples { faster_job, random_job }
+import ./samples { back_off_job, faster_job, random_job }
 
 const square = """
   speed,power,outcome
@@ -245,6 +245,8 @@ fn command_line(request: Request) -> Text {
     line += " --speed-margin {margin.speed} --power-margin {margin.power}"
   }
 
+  if request.back_off is some(percent) { line += " --back-off {percent}" }
+
   // A limit of 0 can only be the default.
   if request.faster_within is some(limits) {
     line += " --faster"
@@ -260,10 +262,21 @@ fn numbers_to_report(found: Analysis) -> List<Int> {
   var numbers = List<Int>()
   if found.verdict.recommendation() is some(chosen) {
     (speed, power, margin) = (chosen.setting.speed, chosen.setting.power, chosen.margin)
-    numbers.extend([speed, power, margin.speed, margin.power])
+    numbers.extend([speed, power])
+    if found.verdict is :backed_off(_, from) {
+      numbers.extend([from.percent, from.fastest.setting.speed])
+    }
+
+    numbers.extend([margin.speed, margin.power])
     numbers.extend([speed - margin.speed, speed + margin.speed])
     numbers.extend([power - margin.power, power + margin.power])
     if chosen.power_room != margin.power { numbers.push(chosen.power_room) }
+  }
+
+  if found.verdict is :none_slower(from) {
+    (fastest, margin) = (from.fastest.setting, from.fastest.margin)
+    numbers.extend([from.percent, fastest.speed, margin.speed, margin.power])
+    numbers.extend([fastest.speed, fastest.power])
   }
 
   if found.verdict is :too_wide(requested, widest) {
@@ -286,14 +299,15 @@ fn numbers_to_report(found: Analysis) -> List<Int> {
 // The proofs begin after the log and the options are read, and end before anything is printed.
 test "the command prints the numbers that were proved" (seed: u32) with scenarios {
   set_time_limit(120s)
-  (log, request) = if each(false, true) { faster_job(seed) } else { random_job(seed) }
+  (log, request) = each(random_job(seed), faster_job(seed), back_off_job(seed))
   found = analysis.analyze(log, request)
   rows = log.map(cut => "{cut.outcome.name},{cut.setting.power},{cut.setting.speed}\n")
   with_tool(() => {
     ran = run_saving("- {command_line(request)}", input: "outcome,power,speed\n" + rows.join(""))
-    expect ran.exit_code == if found.verdict is :fastest(_) | :roomiest(_) { 0 } else { 1 }
+    is_recommended = found.verdict is :fastest(_) | :roomiest(_) | :backed_off(_, _)
+    expect ran.exit_code == if is_recommended { 0 } else { 1 }
     advice = ran.stdout.cut_text("\n\n").1 else panic("there's a verdict")
-    words = advice.replace("±", "").replace(",", "").replace(".", "")
+    words = advice.replace("±", "").replace("%", "").replace(",", "").replace(".", "")
     expect words.words().filter_map(word => word.to_int()) == numbers_to_report(found)
   })
 }

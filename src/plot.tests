@@ -2,7 +2,7 @@ import ./analysis as analyses { Request }
 import ./cuts { Cut }
 import ./drawing { is_at, is_moved, joins, seen_at, shapes, symbols }
 import ./plane { Margin, Steps }
-import ./samples { at, cut_at, faster_job, grid, random_job }
+import ./samples { at, back_off_job, cut_at, faster_job, grid, random_job }
 
 const labels = Labels { title: "Steel", speed: "Speed", power: "Power" }
 
@@ -41,6 +41,31 @@ test "the headline gives the margin of the box that's drawn, and not the extra r
 test "with no recommendation there's no star or box" {
   picture = plot_of(grid(["ccu", "ccu"]), Request { margin: Margin { speed: 6, power: 5 } })
   expect picture.contains("keeps ±6 speed and ±5 power.")
+  expect not picture.contains(star().text()) and not picture.contains("margin-box")
+}
+
+test "a back-off moves the star and its box, and ends the headline" {
+  // Speeds 0, 5, 10 and 20 are at x = 113.1, 258.5, 404 and 694.9.
+  request = Request {
+    margin: Margin { speed: 5, power: 5 },
+    steps: Steps { speed: 5 },
+    back_off: 40,
+  }
+
+  picture = plot_of(grid(["ccc", "ccc"]), request)
+  expect picture.contains(
+    ">Recommended: speed 5, power 5, with a margin of ±5 speed and ±5 power, backed off 40%<"
+  )
+  expect symbols(picture, star().text()) == [[258.5, 354.0]]
+  expect picture.contains(
+    "'margin-box'><path d='M113.1 599.5L404.0 599.5L404.0 108.5L113.1 108.5Z'"
+  )
+}
+
+test "with no setting to back off to, there's no star or box" {
+  request = Request { margin: Margin { speed: 5, power: 5 }, back_off: 10 }
+  picture = plot_of(grid(["cc", "cc"]), request)
+  expect picture.contains(">No setting at least 10% below speed 5 keeps ±5 speed and ±5 power.<")
   expect not picture.contains(star().text()) and not picture.contains("margin-box")
 }
 
@@ -111,7 +136,7 @@ test "each test is marked at its setting, in its own outcome's shade and no othe
 
 test "the star, its box and each number are at their settings, on any range" (seed: u32) {
   set_time_limit(120s)
-  (log, request) = random_job(seed)
+  (log, request) = each(random_job(seed), back_off_job(seed))
   found = analyses.analyze(log, request)
   picture = svg(found, labels)
   for index, next in found.suggestions {

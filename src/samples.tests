@@ -3,7 +3,7 @@
 import random
 import ./analysis { Request }
 import ./cuts { Cut, Outcome }
-import ./exact_model { tested_range }
+import ./exact_model { tested_range, tested_spans }
 import ./plane { Level, Margin, Setting, Span, Steps }
 
 pub type Small = Int where 0 <= it <= 5
@@ -96,6 +96,15 @@ pub fn random_job(seed: u64) -> (List<Cut>, Request) {
   }
 
   (log, request)
+}
+
+// A random job that asks to back off. Its margins are small, so that they often fit.
+pub fn back_off_job(seed: u64) -> (List<Cut>, Request) {
+  var rng = random.new(seed + 1)
+  (log, usual) = random_job(seed)
+  [across, up] = tested_spans(log)
+  margin = Margin { speed: rng.between(1, across / 8 + 1), power: rng.between(1, up / 8 + 1) }
+  (log, Request { ..usual, margin, back_off: rng.between(1, 50) })
 }
 
 // A random job that asks for a faster trial. Its limits are the log's highest levels, or up to

@@ -15,6 +15,13 @@ CSV
 timeout 20 "$PROGRAM" thin.csv --speed-margin 1 --power-margin 1 -o thin.svg > report
 grep -qx 'Recommended: speed 999997, power 999997' report
 
+# Its dependable part tapers to a point, so that margin only fits in the fastest third.
+timeout 20 "$PROGRAM" thin.csv --speed-margin 1 --power-margin 1 --back-off 25 -o thin.svg > report
+grep -qx 'Recommended: speed 749997, power 749998' report
+timeout 20 "$PROGRAM" thin.csv --speed-margin 1 --power-margin 1 --back-off 50 -o thin.svg > report \
+  || [ $? = 1 ]
+grep -qx 'No setting at least 50% below speed 999997 keeps ±1 speed and ±1 power.' report
+
 # A million steps of power, and only a few of speed.
 cat > lopsided.csv <<CSV
 speed,power,outcome
@@ -36,6 +43,8 @@ awk 'BEGIN {
 }' > grid.csv
 "$PROGRAM" grid.csv --speed-margin 7 --power-margin 7 -o grid.svg > report
 grep -qx 'Recommended: speed 599993, power 400000' report
+"$PROGRAM" grid.csv --speed-margin 7 --power-margin 7 --back-off 50 -o grid.svg > report
+grep -qx 'Recommended: speed 299996, power 400000' report
 "$PROGRAM" grid.csv -o grid.svg > report
 grep -qx 'Recommended: speed 400000, power 400000' report
 [ "$(grep -c 'class="test"' grid.svg)" = 40401 ]
