@@ -19,7 +19,7 @@ data Options {
   speed_step: Span = 1,  // the machine's speeds are multiples of this
   power_step: Span = 1,  // the machine's powers are multiples of this
   suggest: Size = 5,  // how many further tests to suggest, at most
-  back_off: Percent?,  // recommend a speed at least this percent below the fastest, from 1 to 50
+  back_off: Percent?,  // recommend a speed at least this percent below the fastest
   faster: Bool,  // suggest a trial that would earn a faster setting; this needs both margins
   max_speed: Span?,  // the machine's top speed, for --faster; by default, the log's highest
   max_power: Span?,  // the machine's top power, for --faster; by default, the log's highest
