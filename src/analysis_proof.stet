@@ -57,3 +57,34 @@ pub proof fn a_promise_is_kept(
 
   survey.with_clean_is_a_merge(log, planned.cuts, later)
 }
+
+// What backing off means to someone who compares the run with one that doesn't.
+pub proof fn backing_off_only_slows(
+  log: [Cut],
+  request: Request,
+  percent: Percent,
+  usual: Request,
+) {
+  require log.size > 0, request.back_off == percent, usual == Request { ..request, back_off: none }
+  require analyze(log, request) returns _, analyze(log, usual) returns _
+
+  // Whatever is recommended is at least that many percent slower.
+  claim if analyze(log, request).verdict.recommendation() is some(slower) {
+    analyze(log, usual).verdict.recommendation() is some(fastest)
+      and 100 * slower.setting.speed <= (100 - percent) * fastest.setting.speed
+  }
+
+  // It starts from the usual recommendation, and with none, the verdict is the usual one.
+  claim if analyze(log, usual).verdict.recommendation() is some(fastest) {
+    analyze(log, request).verdict is :backed_off(_, from) | :none_slower(from)
+      and from == BackOff { fastest, percent }
+  } else {
+    analyze(log, request).verdict == analyze(log, usual).verdict
+  }
+
+  claim analyze(log, request).region == analyze(log, usual).region
+  claim analyze(log, request).mesh == analyze(log, usual).mesh
+  claim analyze(log, request).cut_count == analyze(log, usual).cut_count
+  claim analyze(log, request).plan == analyze(log, usual).plan
+  claim analyze(log, request).suggestions == analyze(log, usual).suggestions
+}

@@ -39,12 +39,14 @@ pub spec fn BackOff.leads_nowhere(self, region: Region, steps: Steps) -> Bool {
   }
 }
 
-// It keeps its room in power, and no more.
+// It keeps its margin and its room in power, and no more.
 spec fn has_exact_room(chosen: Recommendation, region: Region, steps: Steps) -> Bool {
-  every power: Span {
-    fit.keeps(region, steps, chosen.setting, Margin { ..chosen.margin, power })
-      == (power <= chosen.power_room)
-  }
+  Recommendation { setting, margin, power_room } = chosen
+  fit.keeps(region, steps, setting, margin)
+    and fit.keeps(region, steps, setting, Margin { ..margin, power: power_room })
+    and every power: Span {
+      if fit.keeps(region, steps, setting, Margin { ..margin, power }) { power <= power_room }
+    }
 }
 
 // Returns the setting to recommend instead, not yet checked against a log. A slower cut isn't
@@ -82,8 +84,21 @@ fn with_its_room(setting: Setting, region: Region, margin: Margin, steps: Steps)
   claim result.setting == setting and result.margin == margin
   claim has_exact_room(result, region, steps)
 
+  spec var too_much = max_level + 1
   power_room = recommend.last_where(margin.power, max_level, power => {
-    region.fits(setting, Margin { ..margin, power }, steps)
+    invariant too_much > max_level
+      or (too_much >= 1
+        and not fit.keeps(region, steps, setting, Margin { ..margin, power: too_much }))
+
+    fits = region.fits(setting, Margin { ..margin, power }, steps)
+    spec too_much = if fits { too_much } else { power }
+    fits
+  })
+
+  // One more unit of room doesn't fit, so no larger amount does.
+  proof fit.smaller_margins_fit(region, steps, Margin {
+    ..margin,
+    power: min(power_room + 1, max_level),
   })
 
   Recommendation { setting, margin, power_room }
