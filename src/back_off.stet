@@ -84,15 +84,8 @@ fn with_its_room(setting: Setting, region: Region, margin: Margin, steps: Steps)
   claim result.setting == setting and result.margin == margin
   claim has_exact_room(result, region, steps)
 
-  spec var too_much = max_level + 1
   power_room = recommend.last_where(margin.power, max_level, power => {
-    invariant too_much > max_level
-      or (too_much >= 1
-        and not fit.keeps(region, steps, setting, Margin { ..margin, power: too_much }))
-
-    fits = region.fits(setting, Margin { ..margin, power }, steps)
-    spec too_much = if fits { too_much } else { power }
-    fits
+    region.fits(setting, Margin { ..margin, power }, steps)
   })
 
   // One more unit of room doesn't fit, so no larger amount does.
