@@ -70,3 +70,54 @@ Each of these is as README.md or NOTES.md describes it, but could hurt a user.
    replaced without a word, like any other file.
 7. **Should a link to /dev/stdout count as that name?** As `--out`, it puts the report after the
    plot on standard output, and the two together aren't valid SVG.
+
+## 2027-01-08, of 55146af
+A second look at the same code, in the places that the first left out. It found one small bug, in the
+plot. The two bugs and seven questions above are still open, and the numbers go on from theirs.
+
+### What was tried
+- The plot. Its shading added up to the tested area on 3,000 random logs. The places of its numbers
+  were measured on 2,000 small grids, and four plots were looked at in a browser.
+- 500 simulated shops, which made the suggested cuts and ran again, for up to 12 rounds.
+- Those 3,000 logs against the build from before `--back-off`, with no margins, with margins and with
+  `--faster`. The plots, reports and exit codes were the same, byte for byte.
+- 1,860 plans from `--faster`, against a separate model of NOTES.md, and all matched. Each margin
+  given as "the most room" or "the most that fits" was passed back in, and did fit.
+- 20,000 CSV files with odd notes, in every separator and any order of columns. Each well-formed one
+  was read exactly, and each with stray quotes was read exactly or refused.
+- Options in other spellings and orders, odd file names, and pipes and devices as the log or `--out`.
+- 27,000 logs of slanting bands, with steps of 1 and speeds up to about 100,000. None took 0.4 s.
+
+### Bugs
+**3. One suggested test's number can hide another's in the plot.** Run `tmp/main log.csv -o plot.svg`
+on this log:
+
+    speed,power,outcome
+    1000,1000,clean
+    1000,2000,clean
+    2125,1000,clean
+    2125,2000,clean
+    3250,1000,unfinished
+    3250,2000,clean
+
+- *Right:* each suggestion's number can be read in the plot. SPEC.md says that the SVG numbers them,
+  and NOTES.md that "the plot and the report have them all". A trial's numbers are kept apart.
+- *Seen:* the report and the legend list three, but the plot shows only 1 and 3. Number 2 is at speed
+  2688 and number 3 at 2687, so 3's white disc is drawn over 2, 0.3 pixels from it. It's the more
+  useful test that's hidden. On 320 of the 2,000 grids, which had 2 to 4 tests a side and steps of 1,
+  10 or 50, two of these 20-pixel discs were less than 6 pixels apart.
+
+### For the owner to decide
+Each of these follows the rules in NOTES.md, but could hurt a user.
+
+8. **Should two suggestions be one step apart?** In bug 3, cuts at 2687 and 2688 are the same test
+   for any real machine, so the second wastes metal. Rule 5 only forbids an exact repeat.
+9. **Should one distant failure move the recommendation?** It stretches an axis, which redraws the
+   triangles everywhere. In the example log, mistype the burred cut at 5000/3400 as 5000/34000, and
+   `OPTIONS` goes from 3850/2400 to 1950/1700, with no warning and the same counts.
+10. **Should a failed cut ever earn a faster setting?** Take clean cuts at 2500/2000, 2500/3000,
+    3000/2500 and 4000/2000, and a burred one at 3500/1000. `OPTIONS` gives 2750/2550. Add a burned
+    cut at 5500/3000, and it gives 3400/2100, though nothing more has cut clean.
+11. **Should the report say why it suggests nothing?** Take cuts at power 50 that are burned at speed
+    1000, clean at 1500 and 2000, and burred at 2500. With `--power-step 20`, it says that no setting
+    is dependable yet, and ends there. Nothing says that the step is why there's no "Test next".
