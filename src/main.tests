@@ -725,3 +725,39 @@ test "--back-off is a whole percent from 1 to 50" with scenarios {
     expect read_file("plot.svg") is none
   })
 }
+
+test "ditto marks don't hide a second try that burned" with scenarios {
+  input = """
+    speed,power,outcome,note
+    1000,1000,clean,
+    1000,2000,clean,
+    2000,1000,clean,
+    2000,2000,clean,new nozzle
+    1800,1500,clean,"
+    ,,burned,"
+
+    """
+  with_tool(() => {
+    expect run_saving("- {by_fifties}", input: input) == refusal(
+      "line 6: a quote there runs past the end of the line; close it, or put the note on one line"
+    )
+    expect read_file("plot.svg") is none
+  })
+}
+
+test "a note of two lines is refused at the line where its row starts" with scenarios {
+  input = """
+    speed,power,outcome,note
+    1000,1000,clean,
+    1000,2000,clean,
+    2000,1000,clean,"new nozzle,
+    lens wiped"
+    2000,2000,clean,
+
+    """
+  with_tool(() => {
+    expect run_saving("- {by_fifties}", input: input) == refusal(
+      "line 4: a quote there runs past the end of the line; close it, or put the note on one line"
+    )
+  })
+}
