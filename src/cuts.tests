@@ -101,6 +101,45 @@ test "whatever quotes are typed in the notes, every cut is read or the log is re
   expect accepted > 500
 }
 
+// A line of a log, and the cut that it records. Any cell may be blank or mistyped, and then it
+// records none.
+fn typed_line(edit rng: random.Rng, columns: [Text], cut: Cut) -> (List<Text>, Cut?) {
+  notes: List<Text> = ["", "", "ok", `"`, `"`, ` "`, `"rough`, `1/4"`, `"rough"`]
+  var cells = columns.map(name => random_cell(edit rng, name, cut, notes))
+  if rng.chance(0.7) { return (cells, cut) }
+
+  var is_whole = true
+  for at, name in columns {
+    if name == "note" or rng.chance(0.2) { continue }
+    cells[at] = ["", "", "1800.0", "burnt"][rng.below(4)]
+    is_whole = false
+  }
+
+  (cells, if is_whole { cut } else { none })
+}
+
+test "every line after the headings is a counted cut or a blank row, or the log is refused" {
+  set_time_limit(120s)
+  var accepted = 0
+  for seed in 0..20_000 {
+    var rng = random.new(u64(seed)), columns: List<Text> = ["speed", "power", "outcome", "note"]
+    rng.shuffle(edit columns)
+    separator = [",", ";", "\t", "|"][rng.below(4)]
+    var text = columns.join(separator), recorded = List<Cut?>()
+    for cut in random_log(u64(seed)).first_items(rng.between(1, 4)) {
+      (cells, meant) = typed_line(edit rng, columns, cut)
+      text += ["\n", "\n", "\r\n", "\r"][rng.below(4)] + cells.join(separator)
+      if cells.any(cell => not cell.is_empty()) { recorded.push(meant) }
+    }
+
+    found = parse(text) catch _ { continue }
+    expect (text, found.map(cut => some(cut))) == (text, recorded)
+    accepted += 1
+  }
+
+  expect accepted > 500
+}
+
 test "a quoted note may run over several lines" (seed: u32) {
   notes: List<Text> = [
     "3",
