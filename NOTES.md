@@ -21,7 +21,7 @@
 6. No faster setting keeps the margin, and if any setting keeps it, one is recommended. With
    `--back-off`, both hold among the settings that rule 12 allows.
 7. The order of the rows never changes the answer.
-8. Every cut in the log is read, or the log is refused.
+8. Every line after the headings is a counted cut or a blank row, or the log is refused.
 9. If a trial's cuts are logged as clean, a run with the same margins and steps recommends exactly
    the setting that was promised, and it's faster than today's. `--back-off` starts from that one.
 10. A trial's cuts are suggested tests, so rules 4 and 5 hold for them. They never exceed the
@@ -36,8 +36,7 @@
 - The log's separator may be a comma, semicolon, tab or bar. Case, spaces around cells, blank rows
   and other columns are ignored. Any other bad row stops the run, since it may be a failed cut. That
   includes a row with too few cells, or with an inch mark in an unquoted note, as in `1/4" plate`.
-- A quoted note may have several lines. Such a row is refused if two numbers or outcomes stand
-  between separators inside its quotes, since a stray quote or a ditto mark may be hiding a cut.
+- A CR on its own counts as a line break inside quotes, and is refused outside them too.
 - The limit of 1,000,000 isn't in the spec. It keeps the geometry exact, and is beyond any machine.
 - Cuts in the log needn't be on the machine's steps.
 - Of different failures at one setting, the worst is shown: unfinished, then burned, then burred.

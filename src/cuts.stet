@@ -20,21 +20,44 @@ pub fn parse(text: Str) -> List<Cut> {
 // Whether the first row names the three columns, even if the rest can't be read.
 pub fn is_log(text: Str) -> Bool { find_separator(text) is not none }
 
+// Each line is read by itself, so that a quote in a note, such as a ditto mark, can't make one cell
+// of the lines below it.
 fn read_rows(text: Str) -> List<Cut> {
   // With no header, the likeliest separator gives the most helpful complaint.
   separator = find_separator(text) else csv.guess_separator(text)
   strict = without_spaces_around_quotes(text, separator)
-  var rows = csv.reader(strict, separator), cuts = List<Cut>()
-  if not next_row(edit rows) { return cuts }
-  refuse_hidden_cut(rows, separator)
-  columns = read_header(rows)
-
-  while next_row(edit rows) {
-    refuse_hidden_cut(rows, separator)
-    cuts.push(read_cut(rows, columns))
+  var header: Columns? = none, cuts = List<Cut>()
+  for index, line in strict.trim_prefix("\u{feff}").lines() {
+    row = read_row(line, index + 1, separator)
+    if is_blank(row.cells) { continue }
+    if header is some(columns) {
+      cuts.push(read_cut(row, columns))
+    } else {
+      header = read_header(row)
+    }
   }
 
   cuts
+}
+
+data Row { line: Size, cells: List<Text> }
+
+fn read_row(text: Str, line: Size, separator: csv.Separator) -> Row {
+  // A CR on its own is a line break too, but not one that may end a row.
+  (before_cr, after_cr) = text.cut('\r')
+  var reader = csv.reader_with_blank_lines(before_cr, separator)
+  _ = reader.next() catch e {
+    if e.kind is :unclosed_quote { fail runs_on(line) }
+    fail csv.ParseError { line, kind: e.kind }
+  }
+
+  if after_cr is not none { fail csv.ParseError { line, kind: :bare_cr } }
+  Row { line, cells: reader.row }
+}
+
+fn runs_on(line: Size) -> BadLog {
+  problem = "a quote there runs past the end of the line; close it, or put the note on one line"
+  BadLog { message: "line {line}: {problem}" }
 }
 
 const separators: List<csv.Separator> = [',', ';', '\t', '|']
@@ -56,62 +79,48 @@ fn without_spaces_around_quotes(text: Str, separator: csv.Separator) -> Text {
   csv.repair(text, separator, csv.Leniency { trim_around_quotes: true })
 }
 
-// Skips blank rows, which spreadsheets export as a line of separators.
 fn next_row(edit rows: csv.Reader) -> Bool {
   while rows.next() {
-    if rows.row.any(cell => not word(cell).is_empty()) { return true }
+    if not is_blank(rows.row) { return true }
   }
 
   false
 }
 
+// Spreadsheets export a blank row as a line of separators.
+fn is_blank(cells: [Text]) -> Bool { cells.all(cell => word(cell).is_empty()) }
+
 fn word(cell: Str) -> Text { unicode.trim(cell).lower_ascii() }
-
-// A quote in a note, such as a ditto mark, makes one cell of all that's before the next quote,
-// which is valid CSV. So a row of several lines mustn't have what looks like a cut inside its
-// quotes. Two of a cut's three cells are enough, since the third may be mistyped.
-fn refuse_hidden_cut(rows: csv.Reader, separator: csv.Separator) {
-  if not rows.row.any(cell => cell.has('\n')) { return }
-  quoted = rows.row.filter(cell => cell.has(separator)).join("\n")
-  if quoted.lines().sum(each => each.split(separator).list().count(could_be_in_cut)) >= 2 {
-    problem = "a quote there runs on over another cut; close it, or put the note on one line"
-    fail BadLog { message: "line {rows.line}: {problem}" }
-  }
-}
-
-fn could_be_in_cut(cell: Str) -> Bool {
-  word(cell).to_int() is not none or Outcome.from_name(word(cell)) is not none
-}
 
 // Where each row has the three cells that matter, and how many it has in all.
 data Columns { speed: Size, power: Size, outcome: Size, count: Size }
 
-fn read_header(rows: csv.Reader) -> Columns {
+fn read_header(row: Row) -> Columns {
   Columns {
-    speed: find_column(rows, "speed"),
-    power: find_column(rows, "power"),
-    outcome: find_column(rows, "outcome"),
-    count: rows.row.size,
+    speed: find_column(row, "speed"),
+    power: find_column(row, "power"),
+    outcome: find_column(row, "outcome"),
+    count: row.cells.size,
   }
 }
 
-fn find_column(rows: csv.Reader, name: Str) -> Size {
-  if rows.row.count(cell => word(cell) == name) > 1 {
-    fail csv.ParseError { line: rows.line, kind: :duplicate_column }
+fn find_column(row: Row, name: Str) -> Size {
+  if row.cells.count(cell => word(cell) == name) > 1 {
+    fail csv.ParseError { line: row.line, kind: :duplicate_column }
   }
 
-  rows.row.find_where(cell => word(cell) == name)
+  row.cells.find_where(cell => word(cell) == name)
     else fail BadLog { message: "the first line names no {name} column" }
 }
 
-fn read_cut(rows: csv.Reader, columns: Columns) -> Cut {
-  if rows.row.size != columns.count {
-    fail csv.ParseError { line: rows.line, kind: :wrong_cell_count }
+fn read_cut(row: Row, columns: Columns) -> Cut {
+  if row.cells.size != columns.count {
+    fail csv.ParseError { line: row.line, kind: :wrong_cell_count }
   }
 
-  speed = read_level(rows.row[columns.speed], "speed", rows.line)
-  power = read_level(rows.row[columns.power], "power", rows.line)
-  outcome = read_outcome(rows.row[columns.outcome], rows.line)
+  speed = read_level(row.cells[columns.speed], "speed", row.line)
+  power = read_level(row.cells[columns.power], "power", row.line)
+  outcome = read_outcome(row.cells[columns.outcome], row.line)
   Cut { setting: Setting { speed, power }, outcome }
 }
 

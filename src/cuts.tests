@@ -50,6 +50,9 @@ test "a damaged log is read or refused, and never crashes" (position: u8, byte: 
   _ = complaint(log.utf8_lossy())
 }
 
+const put_on_one_line =
+  "a quote there runs past the end of the line; close it, or put the note on one line"
+
 test "ditto marks in a column of notes don't hide the failed cut between them" {
   text = """
     speed,power,outcome,note
@@ -58,8 +61,7 @@ test "ditto marks in a column of notes don't hide the failed cut between them" {
     20,20,burned,"
     0,40,clean,
     """
-  expect complaint(text)
-    == "line 3: a quote there runs on over another cut; close it, or put the note on one line"
+  expect complaint(text) == "line 3: {put_on_one_line}"
 }
 
 fn random_cell(edit rng: random.Rng, column: Str, cut: Cut, notes: [Text]) -> Text {
@@ -140,16 +142,25 @@ test "every line after the headings is a counted cut or a blank row, or the log 
   expect accepted > 500
 }
 
-test "a quoted note may run over several lines" (seed: u32) {
-  notes: List<Text> = [
-    "3",
-    "\"clean\nbut slow\"",
-    "\"rough, dull; thin\r\nsee \"\"photo\"\"\"",
-    "\"1\n2\n3\"",
-  ]
-
-  (cuts, text) = log_with_notes(seed, ["note", "\"gas\n(bar)\"", "nozzle"], notes)
-  expect parse(text) == cuts
+test "a quoted cell with a line break is refused at its row's first line, whatever it holds" {
+  line_break = each("\n", "\r\n", "\r")
+  cell = each(
+    `"clean/but slow"`,
+    `"rough, dull; thin/see ""photo"""`,
+    `"1/2/3"`,
+    `"/"`,
+    ` "spaced/out" `,
+    `"text/after" it`,
+  ).replace("/", line_break)
+  (text, line) = each(
+    ("speed,power,outcome,{cell}\n1,2,clean,\n", 1),
+    ("\n{cell};speed;power;outcome\n;1;2;clean\n", 2),
+    ("{cell}\nspeed,power,outcome\n1,2,clean\n", 1),
+    ("speed,power,outcome,note\n\n1,2,clean,{cell}\n3,4,burned,\n", 3),
+    ("speed,power,outcome,note\n1,2,clean,\n,,,{cell}", 3),
+    ("speed,power,outcome\n1,{cell},clean\n", 2),
+  )
+  expect (text, complaint(text)) == (text, "line {line}: {put_on_one_line}")
 }
 
 test "a blank row, a repeated heading or a space doesn't stop a good log" {
