@@ -1,5 +1,5 @@
 // These tests run the real main on a simulated machine.
-import server/scenarios { CommandResult, read_file, run_command, write_file }
+import server/scenarios { CommandResult, read_file, read_file_bytes, run_command, write_file }
 import ./samples { back_off_job, faster_job, random_job }
 
 const square = """
@@ -759,5 +759,24 @@ test "a note of two lines is refused at the line where its row starts" with scen
     expect run_saving("- {by_fifties}", input: input) == refusal(
       "line 4: a quote there runs past the end of the line; close it, or put the note on one line"
     )
+  })
+}
+
+const kept = "--out names a file that isn't empty or a plot, so it was left as it is"
+
+test "the plot doesn't replace a log that can't be read as one" with scenarios {
+  old_log = each(
+    concat(["speed,power,outcome,1/4\" plate\n1000,1000,clean,\n1500,1000,burred,\n"]),
+    concat([[0xff, 0xfe], square.bytes.flat_map(byte => [byte, 0])]),
+    concat([square.replace("\n", "\r")]),
+    concat([square.replace("\n", "\r\r\n")]),
+    concat(["Mild steel, 3 mm\n", square]),
+  )
+  input =
+    "speed,power,outcome\n1000,1000,clean\n1000,2000,clean\n2000,1000,clean\n2000,2000,clean\n"
+  with_tool(() => {
+    write_file("old.csv", old_log)
+    expect run_command("- -o old.csv {by_fifties}", input: input) == refusal(kept)
+    expect read_file_bytes("old.csv") == old_log
   })
 }
