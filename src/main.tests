@@ -780,3 +780,19 @@ test "the plot doesn't replace a log that can't be read as one" with scenarios {
     expect read_file_bytes("old.csv") == old_log
   })
 }
+
+test "whatever a file holds, it's replaced just if it's empty or begins with <svg" (rest: List<u8>)
+    with scenarios {
+  set_time_limit(120s)
+  contents = concat([each("", "<sv", "<svg", " <svg", "<?xml?><svg"), rest])
+  with_tool(() => {
+    write_file("plot.svg", contents)
+    ran = run_saving("cuts.csv")
+    if contents.is_empty() or contents.starts_with("<svg") {
+      expect ran.exit_code == 0 and read_file("plot.svg") == run_command("cuts.csv").stdout
+    } else {
+      expect ran == refusal(kept)
+      expect read_file_bytes("plot.svg") == contents
+    }
+  })
+}
