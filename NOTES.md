@@ -31,6 +31,7 @@
 12. With `--back-off N`, the recommended speed is at least N percent below the one without it.
 13. `--back-off` changes no count, region or suggested test. If nothing would be recommended without
     it, it changes nothing.
+14. Saving a plot never destroys a file that isn't an SVG.
 
 ## Other rules that a user would notice
 - The log's separator may be a comma, semicolon, tab or bar. Case, spaces around cells, blank rows
@@ -75,6 +76,8 @@
   nothing outside the tested area is shaded. Where the numbers would hide each other or the box, or
   lie under the star, they stand off from their corners, each on a short line.
 - The legend lists the first eight suggestions. The plot and the report have them all.
-- An `--out` whose first row names the three columns is refused, so that the plot can't replace this
-  log or any other. Any other file is replaced.
-- An `--out` of /dev/stdout, /dev/fd/1 or /proc/self/fd/1 sends the report to standard error.
+- An `--out` whose first row names the three columns is refused, even if it begins with `<svg`. One
+  that can't be read is kept too, with exit code 3.
+- An `--out` of /dev/stdout, /dev/fd/1 or /proc/self/fd/1 sends the report to standard error. Those
+  names, and the same three for standard error, add the plot to any file that the stream leads to,
+  unless it's a log. A link to one of them counts as neither.

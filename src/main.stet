@@ -79,7 +79,15 @@ fn Options.labels(self) -> Labels {
 // Where to save the plot. It's none if the plot is printed, which --out can ask for by name.
 fn Options.plot_path(self) -> Path? {
   out = try @out
-  if out.text() is "/dev/stdout" | "/dev/fd/1" | "/proc/self/fd/1" { none } else { out.path() }
+  if names_stdout(out) { none } else { out.path() }
+}
+
+fn names_stdout(out: cli.File) -> Bool {
+  out.text() is "/dev/stdout" | "/dev/fd/1" | "/proc/self/fd/1"
+}
+
+fn names_stderr(out: cli.File) -> Bool {
+  out.text() is "/dev/stderr" | "/dev/fd/2" | "/proc/self/fd/2"
 }
 
 table Exit    | code: u8 {
@@ -92,14 +100,25 @@ table Exit    | code: u8 {
 // An older spreadsheet's notes may not be UTF-8, but the columns that matter are ASCII.
 fn read_text(path: Path?) -> Text { io.reader_or_stdin(path).read_all().utf8_lossy() }
 
-// This goes by what's in the file, since a pipe doesn't say where the cuts came from.
-fn holds_log(path: Path) -> Bool {
-  io.stat(path)?.kind == :file and cuts.is_log(read_text(path))
+// This goes by what's in the file, since a pipe doesn't say where the cuts came from. A standard
+// stream may lead to a file, but that's only added to, so it just mustn't be a log.
+fn must_keep(out: cli.File) -> Bool {
+  path = out.path()
+  if io.stat(path)?.kind != :file { return false }
+  is_stream = names_stdout(out) or names_stderr(out)
+  if not is_stream and not is_empty_or_svg(path) { return true }
+  cuts.is_log(read_text(path))
+}
+
+fn is_empty_or_svg(path: Path) -> Bool {
+  var file = io.reader(path)
+  file.fill("<svg".size) == 0 or file.buffered().starts_with("<svg")
 }
 
 fn write_results(found: Analysis, options: Options) {
-  if options.out is some(file) and holds_log(file.path()) {
-    fail BadLog { message: "--out is a log of test cuts" }
+  if options.out is some(file) and must_keep(file) {
+    problem = "names a file that isn't empty or a plot, so it was left as it is"
+    fail BadLog { message: "--out {problem}" }
   }
 
   out = options.plot_path()

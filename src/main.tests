@@ -153,9 +153,11 @@ test "the plot is saved even if no setting is recommended" with scenarios {
   })
 }
 
+const kept = "--out names a file that isn't empty or a plot, so it was left as it is"
+
 test "the plot never replaces the log" with scenarios {
   with_tool(() => {
-    expect run_command("cuts.csv -o ./cuts.csv") == refusal("--out is a log of test cuts")
+    expect run_command("cuts.csv -o ./cuts.csv") == refusal(kept)
     expect read_file("cuts.csv") == square
   })
 }
@@ -165,6 +167,8 @@ test "the plot replaces no log, wherever the cuts came from" with scenarios {
     square,
     square + "\n400,30,not graded yet",
     "speed,power,outcome\n",
+    "speed,power\n",
+    "<svg name>,speed,power,outcome\nfirst,1,2,clean\n",
     "\u{feff};;\r\nNote; Outcome;\"Power\";SPEED\r\n;clean;1;2\r\n",
   )
   source = each("-", "cuts.csv", "other.csv")
@@ -175,11 +179,11 @@ test "the plot replaces no log, wherever the cuts came from" with scenarios {
   })
 }
 
-test "the plot replaces an earlier plot, or a file that's no log" with scenarios {
+test "the plot replaces an earlier plot, or an empty file" with scenarios {
   with_tool(() => {
     picture = run_command("cuts.csv").stdout
     earlier = run_command("cuts.csv --title speed,power,outcome").stdout
-    write_file("plot.svg", each(earlier, "", "speed,power\n"))
+    write_file("plot.svg", each(earlier, ""))
     expect run_saving("cuts.csv").exit_code == 0
     expect read_file("plot.svg") == picture
   })
@@ -762,8 +766,6 @@ test "a note of two lines is refused at the line where its row starts" with scen
   })
 }
 
-const kept = "--out names a file that isn't empty or a plot, so it was left as it is"
-
 test "the plot doesn't replace a log that can't be read as one" with scenarios {
   old_log = each(
     concat(["speed,power,outcome,1/4\" plate\n1000,1000,clean,\n1500,1000,burred,\n"]),
@@ -784,7 +786,7 @@ test "the plot doesn't replace a log that can't be read as one" with scenarios {
 test "whatever a file holds, it's replaced just if it's empty or begins with <svg" (rest: List<u8>)
     with scenarios {
   set_time_limit(120s)
-  contents = concat([each("", "<sv", "<svg", " <svg", "<?xml?><svg"), rest])
+  contents = concat([each("", "<sv", "<svg", " <svg", "\u{feff}<svg", "<?xml?><svg"), rest])
   with_tool(() => {
     write_file("plot.svg", contents)
     ran = run_saving("cuts.csv")

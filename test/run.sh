@@ -23,7 +23,7 @@ expect_exit 1 cuts.csv --speed-margin 11 --power-margin 11
 expect_exit 2 missing.csv
 expect_exit 2 cuts.csv -o cuts.csv
 expect_exit 2 - -o cuts.csv < cuts.csv
-grep -qx 'process-window: --out is a log of test cuts' err
+grep -qx "process-window: --out names a file that isn't empty or a plot, so it was left as it is" err
 cat cuts.csv | expect_exit 2 - -o cuts.csv
 grep -qx '0,40,clean' cuts.csv
 expect_exit 0 - -o plot.svg < cuts.csv
@@ -45,5 +45,22 @@ ln cuts.csv hard.svg
 ln -s cuts.csv soft.svg
 expect_exit 2 cuts.csv -o hard.svg
 expect_exit 2 cuts.csv -o soft.svg
-"$PROGRAM" cuts.csv -o /dev/stdout >> cuts.csv 2> err || grep -q 'is a log' err
+"$PROGRAM" cuts.csv -o /dev/stdout >> cuts.csv 2> err || grep -q 'left as it is' err
 cmp cuts.csv before.csv
+
+# So is any other file that's no plot.
+echo 'order more brass' > notes.txt
+ln -s notes.txt notes.svg
+expect_exit 2 cuts.csv -o notes.svg
+[ "$(cat notes.txt)" = 'order more brass' ]
+
+# A device or a pipe is written to, and a standard stream adds to the file that it leads to.
+expect_exit 0 cuts.csv -o /dev/null
+mkfifo pipe
+timeout 20 cat pipe > piped &
+expect_exit 0 cuts.csv -o pipe
+wait
+cmp piped plot.svg
+"$PROGRAM" cuts.csv -o /dev/stdout >> notes.txt 2> err
+"$PROGRAM" cuts.csv -o /dev/stderr 2>> notes.txt > out
+echo 'order more brass' | cat - plot.svg plot.svg | cmp - notes.txt
