@@ -798,3 +798,89 @@ test "whatever a file holds, it's replaced just if it's empty or begins with <sv
     }
   })
 }
+
+test "a back-off says when the power changes too" with scenarios {
+  input = """
+    speed,power,outcome
+    1000,1000,clean
+    1000,1500,clean
+    4000,2500,clean
+    4000,3000,clean
+    """
+  stdout = """
+    4 cuts at 4 settings: 4 clean, 0 burred, 0 burned, 0 unfinished
+
+    Recommended: speed 3000, power 2250
+      at least 20% below speed 3800, the fastest that keeps ±200 speed and ±100 power
+      the power changes too, from 2650 to 2250
+      margin box: speed 2800 to 3200, power 2150 to 2350
+      power has room for ±150
+
+    Every test is clean, so test a wider range to find the boundary.
+
+    """
+  with_tool(() => {
+    write_file(
+      "plot.svg",
+      `<svg xmlns="http://www.w3.org/2000/svg" width="1000" height="690"></svg>` + "\n",
+    )
+    expect run_saving("- {by_fifties} --back-off 20", input: input) == CommandResult { stdout }
+  })
+}
+
+test "a back-off that has to go much slower gives the real drop, and so does the plot"
+    with scenarios {
+  var input = "speed,power,outcome\n"
+  for speed in 1000..=6000 by 500 {
+    outcome = if 2500 <= speed <= 5000 { "burred" } else { "clean" }
+    for power in [1000, 1500, 2000] { input += "{speed},{power},{outcome}\n" }
+  }
+
+  stdout = """
+    33 cuts at 33 settings: 15 clean, 18 burred, 0 burned, 0 unfinished
+
+    Recommended: speed 1800, power 1500
+      at least 5% below speed 5800, the fastest that keeps ±200 speed and ±100 power
+      no power keeps the margin at speed 5500, so this is 68% below
+      margin box: speed 1600 to 2000, power 1400 to 1600
+      power has room for ±500
+
+    """
+  with_tool(() => {
+    expect run_saving("- {by_fifties} --suggest 0 --back-off 5", input: input)
+      == CommandResult { stdout }
+    picture = read_file("plot.svg") else panic("the plot is saved")
+    expect picture.contains(", backed off 68%<")
+  })
+}
+
+test "a back-off that moves both dials gives the drop, and then the power" with scenarios {
+  input = """
+    speed,power,outcome
+    1000,1000,clean
+    1000,1400,clean
+    1800,1000,clean
+    1800,1400,clean
+    2600,1200,burred
+    2400,2100,burned
+    3200,2000,clean
+    3200,2400,clean
+    4000,2000,clean
+    4000,2400,clean
+    """
+  stdout = """
+    10 cuts at 10 settings: 8 clean, 1 burred, 1 burned, 0 unfinished
+
+    Recommended: speed 1600, power 1200
+      at least 15% below speed 3800, the fastest that keeps ±200 speed and ±100 power
+      no power keeps the margin at speed 3200, so this is 57% below
+      the power changes too, from 2200 to 1200
+      margin box: speed 1400 to 1800, power 1100 to 1300
+      power has room for ±200
+
+    """
+  with_tool(() => {
+    expect run_saving("- {by_fifties} --suggest 0 --back-off 15", input: input)
+      == CommandResult { stdout }
+  })
+}
