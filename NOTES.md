@@ -1,14 +1,7 @@
 # Notes
 
 ## Open questions about the spec
-- **What should `--back-off` do when no power keeps the margin at the backed-off speed?** The ticket
-  says to recommend that speed, but its box may hold a failed test or leave the tested area, and
-  rules 1 and 2 come first. It takes the fastest slower speed that does keep the margin, which may
-  be far more than N percent down.
-- **And when no slower speed keeps it either?** Nothing is recommended, and the exit code is 1. The
-  report gives the setting that a run without `--back-off` would. Recommending that one would keep
-  rule 6 as it is without the option, but a shop that asked to back off would be sent to full speed,
-  against rule 12.
+None.
 
 ## Rules that must always hold
 1. The recommended setting's margin box never contains a failed test, even on its edge.

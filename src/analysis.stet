@@ -41,6 +41,7 @@ pub fn Verdict.recommendation(self) -> Recommendation? {
 
 pub data Analysis {
   cut_count: Size,
+  steps: Steps,
   mesh: Mesh,
   region: Region,
   verdict: Verdict,
@@ -204,7 +205,7 @@ pub fn analyze(log: [Cut], request: Request) -> Analysis {
 
   wanted = if plan is :found(_) { 0 } else { request.suggestions }
   suggestions = suggest.further_tests(mesh, request.steps, wanted)
-  Analysis { cut_count: log.size, mesh, region, verdict, plan, suggestions }
+  Analysis { cut_count: log.size, steps: request.steps, mesh, region, verdict, plan, suggestions }
 }
 
 fn decide(log: [Cut], mesh: Mesh, region: Region, request: Request) -> Verdict {

@@ -69,7 +69,7 @@ pub fn BackOff.choose(self, region: Region, steps: Steps) -> Recommendation? {
 }
 
 // The fastest speed with the percent taken off, rounded down to a step.
-fn BackOff.top_speed(self, steps: Steps) -> Level {
+pub fn BackOff.top_speed(self, steps: Steps) -> Level {
   claim result % steps.speed == 0
   claim every setting: Setting {
     if setting.speed % steps.speed == 0 { @allows(setting) == (setting.speed <= result) }
@@ -77,6 +77,11 @@ fn BackOff.top_speed(self, steps: Steps) -> Level {
 
   reduced = @fastest.setting.speed * (100 - @percent) / 100
   reduced / steps.speed * steps.speed
+}
+
+// How far the setting's speed really is below the fastest, as a whole percent, rounded down.
+pub fn BackOff.drop_to(self, setting: Setting) -> Int {
+  100 * (@fastest.setting.speed - setting.speed) / @fastest.setting.speed
 }
 
 fn with_its_room(setting: Setting, region: Region, margin: Margin, steps: Steps) -> Recommendation {

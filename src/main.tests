@@ -272,6 +272,12 @@ fn numbers_to_report(found: Analysis) -> List<Int> {
     }
 
     numbers.extend([margin.speed, margin.power])
+    if found.verdict is :backed_off(_, from) {
+      (aim, old_power) = (from.top_speed(found.steps), from.fastest.setting.power)
+      if speed < aim { numbers.extend([aim, from.drop_to(chosen.setting)]) }
+      if power != old_power { numbers.extend([old_power, power]) }
+    }
+
     numbers.extend([speed - margin.speed, speed + margin.speed])
     numbers.extend([power - margin.power, power + margin.power])
     if chosen.power_room != margin.power { numbers.push(chosen.power_room) }
@@ -681,6 +687,7 @@ test "a back-off lowers the power where the old one would burn" with scenarios {
   advice = """
     Recommended: speed 1900, power 1700
       at least 50% below speed 3850, the fastest that keeps ±200 speed and ±100 power
+      the power changes too, from 2400 to 1700
       margin box: speed 1700 to 2100, power 1600 to 1800
       power has room for ±220
     """

@@ -44,7 +44,7 @@ test "with no recommendation there's no star or box" {
   expect not picture.contains(star().text()) and not picture.contains("margin-box")
 }
 
-test "a back-off moves the star and its box, and ends the headline" {
+test "a back-off moves the star and its box, and ends the headline with the real drop" {
   // Speeds 0, 5, 10 and 20 are at x = 113.1, 258.5, 404 and 694.9.
   request = Request {
     margin: Margin { speed: 5, power: 5 },
@@ -54,7 +54,7 @@ test "a back-off moves the star and its box, and ends the headline" {
 
   picture = plot_of(grid(["ccc", "ccc"]), request)
   expect picture.contains(
-    ">Recommended: speed 5, power 5, with a margin of ±5 speed and ±5 power, backed off 40%<"
+    ">Recommended: speed 5, power 5, with a margin of ±5 speed and ±5 power, backed off 66%<"
   )
   expect symbols(picture, star().text()) == [[258.5, 354.0]]
   expect picture.contains(

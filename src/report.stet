@@ -2,14 +2,14 @@
 import ./analysis { Analysis, Verdict }
 import ./back_off { BackOff }
 import ./cuts { Outcome }
-import ./plane { Margin, Setting }
+import ./plane { Margin, Setting, Steps }
 import ./recommend { Recommendation }
 import ./trial { Plan, Trial }
 
 pub fn text(analysis: Analysis) -> Text {
   paragraphs = [
     test_lines(analysis),
-    verdict_lines(analysis.verdict),
+    verdict_lines(analysis.verdict, analysis.steps),
     no_trial_lines(analysis.plan),
     next_lines(analysis),
   ]
@@ -50,7 +50,9 @@ fn test_lines(analysis: Analysis) -> List<Text> {
 pub fn headline(verdict: Verdict) -> Text {
   match verdict {
     :fastest(chosen) | :roomiest(chosen) => recommendation_text(chosen)
-    :backed_off(chosen, from) => "{recommendation_text(chosen)}, backed off {from.percent}%"
+    :backed_off(chosen, from) => {
+      "{recommendation_text(chosen)}, backed off {from.drop_to(chosen.setting)}%"
+    }
     :none_slower(from) => {
       "No setting {back_off_text(from)} keeps {margin_text(from.fastest.margin)}."
     }
@@ -60,12 +62,13 @@ pub fn headline(verdict: Verdict) -> Text {
   }
 }
 
-fn verdict_lines(verdict: Verdict) -> List<Text> {
+fn verdict_lines(verdict: Verdict, steps: Steps) -> List<Text> {
   match verdict {
     :fastest(chosen) => recommendation_lines(chosen, "the fastest setting that keeps")
     :roomiest(chosen) => recommendation_lines(chosen, "the setting with the most room:")
     :backed_off(chosen, from) => {
-      recommendation_lines(chosen, "{back_off_text(from)}, the fastest that keeps")
+      reason = "{back_off_text(from)}, the fastest that keeps"
+      recommendation_lines(chosen, reason, surprise_lines(chosen.setting, from, steps))
     }
     :none_slower(from) => [
       headline(verdict),
@@ -79,14 +82,30 @@ fn verdict_lines(verdict: Verdict) -> List<Text> {
   }
 }
 
-fn recommendation_lines(chosen: Recommendation, reason: Str) -> List<Text> {
+// What a back-off did besides taking the percent off the speed.
+fn surprise_lines(setting: Setting, from: BackOff, steps: Steps) -> List<Text> {
+  (aim, drop) = (from.top_speed(steps), from.drop_to(setting))
+  var lines = List<Text>()
+  if setting.speed < aim {
+    lines.push("  no power keeps the margin at speed {aim}, so this is {drop}% below")
+  }
+
+  if setting.power != from.fastest.setting.power {
+    lines.push("  the power changes too, from {from.fastest.setting.power} to {setting.power}")
+  }
+
+  lines
+}
+
+fn recommendation_lines(chosen: Recommendation, reason: Str, details: [Text] = []) -> List<Text> {
   (low, high) = (chosen.box().low, chosen.box().high)
   var lines: List<Text> = [
     "Recommended: {setting_text(chosen.setting)}",
     "  {reason} {margin_text(chosen.margin)}",
-    "  margin box: speed {low.speed} to {high.speed}, power {low.power} to {high.power}",
   ]
 
+  lines.extend(details)
+  lines.push("  margin box: speed {low.speed} to {high.speed}, power {low.power} to {high.power}")
   if chosen.power_room > chosen.margin.power {
     lines.push("  power has room for ±{chosen.power_room}")
   }

@@ -1,5 +1,6 @@
 import ./analysis as analyses { Request }
-import ./samples { back_off_job }
+import ./cuts { Cut }
+import ./samples { back_off_job, random_log }
 
 // The largest whole percent of one speed that the other is below it.
 fn percent_below(fast: Int, slow: Int) -> Int {
@@ -8,11 +9,23 @@ fn percent_below(fast: Int, slow: Int) -> Int {
   percent
 }
 
+// Crowded tests leave more gaps in the dependable region, which a back-off has to cross.
+fn crowded_job(seed: u64) -> (List<Cut>, Request) {
+  number = Int(seed)
+  request = Request {
+    margin: Margin { speed: 1 + number % 3, power: 1 + number / 3 % 2 },
+    steps: Steps { speed: 1 + number / 6 % 3 },
+    back_off: 1 + number * 7 / 3 % 50,
+  }
+
+  (random_log(seed), request)
+}
+
 test "a back-off tells of each way that it differs from what was asked, and of no other" {
   set_time_limit(120s)
   var counts = Map<(Bool, Bool), Int>()
-  for seed in 0..1500 {
-    (log, request) = back_off_job(u64(seed))
+  for seed in 0..3000 {
+    (log, request) = if seed < 1500 { back_off_job(u64(seed)) } else { crowded_job(u64(seed)) }
     found = analyses.analyze(log, request)
     now = found.verdict.recommendation()?.setting else continue
     usual = analyses.analyze(log, Request { ..request, back_off: none })
