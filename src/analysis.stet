@@ -140,6 +140,11 @@ pub fn analyze(log: [Cut], request: Request) -> Analysis {
 
   claim result.suggestions.size <= request.suggestions
 
+  // No metal is wasted on a second test between the same two neighbors.
+  claim every i, next in result.suggestions {
+    suggest.probes_new_place(next.setting, result.suggestions[..i], result.mesh, request.steps)
+  }
+
   // None asks the machine for a speed or a power beyond those that it has been run at.
   claim every next in result.suggestions { is_in_tested_ranges(log, next.setting) }
 

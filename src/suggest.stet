@@ -18,6 +18,27 @@ fn Candidate.priority(self) -> (Bool, i128, Int, Int) {
   (between.0 == :clean, @gap, setting.speed, -setting.power)
 }
 
+// Whether the setting is less than a step, on each axis, from the middle of the two tests.
+spec fn is_at_middle(setting: Setting, edge: (Test, Test), steps: Steps) -> Bool {
+  (a, b) = (edge.0.setting, edge.1.setting)
+  -2 * steps.speed < 2 * setting.speed - (a.speed + b.speed) < 2 * steps.speed
+    and -2 * steps.power < 2 * setting.power - (a.power + b.power) < 2 * steps.power
+}
+
+// It's at the middle of two neighboring tests that differ, and no earlier suggestion is.
+pub spec fn probes_new_place(
+  setting: Setting,
+  earlier: [Suggestion],
+  mesh: Mesh,
+  steps: Steps,
+) -> Bool {
+  any edge in mesh.edges {
+    edge.0.outcome != edge.1.outcome
+      and is_at_middle(setting, edge, steps)
+      and every other in earlier { not is_at_middle(other.setting, edge, steps) }
+  }
+}
+
 // A boundary crosses each edge whose ends differ, and it's least certain where it's farthest from
 // any test. Returns up to `count` such places, the least certain first.
 pub fn further_tests(mesh: Mesh, steps: Steps, count: Size) -> List<Suggestion> {
@@ -35,6 +56,7 @@ pub fn further_tests(mesh: Mesh, steps: Steps, count: Size) -> List<Suggestion> 
   }
 
   claim every next in result { mesh.bounds.has(next.setting) }
+  claim every i, next in result { probes_new_place(next.setting, result[..i], mesh, steps) }
 
   scale = mesh.bounds.scale()
   var waiting = candidates(mesh, steps), chosen = List<Suggestion>()

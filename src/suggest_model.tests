@@ -21,15 +21,19 @@ fn middle_levels(log: [Cut], a: Test, b: Test, axis: Int, step: Int) -> List<Int
     .filter(level => (2 * level - sum).abs() < 2 * step and low <= level <= high)
 }
 
-fn worth_testing(log: [Cut], edges: [(Test, Test)], steps: Steps) -> List<Suggestion> {
+// Nothing is suggested between two tests once an earlier suggestion is around their middle.
+fn worth_testing(log: [Cut], edges: [(Test, Test)], steps: Steps, earlier: [Setting]) -> List<Suggestion> {
   spans = tested_spans(log)
   var places = List<Suggestion>()
   for (a, b) in edges {
     [first, second] =
       Outcome.all.filter(outcome => [a.outcome, b.outcome].has(outcome)) else continue
     length = distance(a.setting, b.setting, spans)
-    for speed in middle_levels(log, a, b, 0, steps.speed) {
-      for power in middle_levels(log, a, b, 1, steps.power) {
+    speeds = middle_levels(log, a, b, 0, steps.speed)
+    powers = middle_levels(log, a, b, 1, steps.power)
+    if earlier.any(setting => speeds.has(setting.speed) and powers.has(setting.power)) { continue }
+    for speed in speeds {
+      for power in powers {
         setting = Setting { speed, power }
         if [a, b].all(end => distance(setting, end.setting, spans) < length) {
           places.push(Suggestion { setting, between: (first, second) })
@@ -51,9 +55,8 @@ pub fn turns(
 ) -> List<List<Suggestion>> {
   spans = tested_spans(log)
   var taken = log.map(cut => cut.setting), chosen = List<List<Suggestion>>()
-  var left = worth_testing(log, edges, steps)
   while chosen.size < count {
-    left.retain(place => not taken.has(place.setting))
+    left = worth_testing(log, edges, steps, taken[log.size..]).filter(place => not taken.has(place.setting))
     best = left.map(place => rank(place, taken, spans)).max() else break
     winners = left.filter(place => rank(place, taken, spans) == best)
     taken.push(winners[0].setting)
