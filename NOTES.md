@@ -50,6 +50,8 @@ None.
 - A suggestion is less than a step, on each axis, from the middle of two neighboring tests that
   differ, and is nearer to both than they are to each other. Those beside a clean test come first,
   then those farthest from any test or earlier suggestion, then the faster, then the lower power.
+- Nothing is suggested between two neighboring tests once an earlier suggestion is less than a step,
+  on each axis, from their middle, even one that was made for another pair.
 - Those suggestions stay within the tested ranges of speed and power, whatever the machine's limits.
   There may be fewer than were asked for, and there are none if every test had the same outcome.
 - A setting's *trial box* reaches each margin, rounded up to whole steps, each way. A setting on the

@@ -9,7 +9,7 @@ pub data Suggestion { setting: Setting, between: (Outcome, Outcome) }
 
 // `gap` is the squared distance to the nearest test or earlier suggestion. It starts as an upper
 // bound, and is only measured when the candidate comes to the front.
-type Candidate { suggestion: Suggestion, gap: i128 }
+type Candidate { suggestion: Suggestion, edge: (Test, Test), gap: i128 }
 
 // The edge of the clean region comes first. A boundary between two failures is still worth a test
 // after that, since a clean strip may hide there. A tie goes to the faster setting.
@@ -39,8 +39,14 @@ pub spec fn probes_new_place(
   }
 }
 
+spec fn Candidate.is_on_boundary(self, mesh: Mesh, steps: Steps) -> Bool {
+  mesh.edges.has(@edge)
+    and @edge.0.outcome != @edge.1.outcome
+    and is_at_middle(@suggestion.setting, @edge, steps)
+}
+
 // A boundary crosses each edge whose ends differ, and it's least certain where it's farthest from
-// any test. Returns up to `count` such places, the least certain first.
+// any test. Returns up to `count` such places, the least certain first, and one to an edge.
 pub fn further_tests(mesh: Mesh, steps: Steps, count: Size) -> List<Suggestion> {
   claim result.size <= count
   claim every next in result {
@@ -62,12 +68,21 @@ pub fn further_tests(mesh: Mesh, steps: Steps, count: Size) -> List<Suggestion> 
   var waiting = candidates(mesh, steps), chosen = List<Suggestion>()
   var taken = mesh.tests.map(test => test.setting)
   while chosen.size < count and waiting.find_max_by(each => each.priority()) is some(front) {
-    Candidate { suggestion, gap } = waiting.swap_remove(front)
+    invariant every each in waiting { each.is_on_boundary(mesh, steps) }
+    invariant every earlier in chosen { taken.has(earlier.setting) }
+    invariant every i, next in chosen {
+      every earlier in chosen[..i] { earlier.setting != next.setting }
+    }
+
+    invariant every i, next in chosen { probes_new_place(next.setting, chosen[..i], mesh, steps) }
+
+    Candidate { suggestion, edge, gap } = waiting.swap_remove(front)
     if taken.has(suggestion.setting) { continue }
+    if chosen.any(earlier => settles(earlier.setting, edge, steps)) { continue }
 
     measured = gap_around(suggestion.setting, taken, scale)
     if measured < gap {
-      waiting.push(Candidate { suggestion, gap: measured })
+      waiting.push(Candidate { suggestion, edge, gap: measured })
     } else {
       chosen.push(suggestion)
       taken.push(suggestion.setting)
@@ -75,6 +90,13 @@ pub fn further_tests(mesh: Mesh, steps: Steps, count: Size) -> List<Suggestion> 
   }
 
   chosen
+}
+
+// Whether a test at this setting leaves nothing to learn from another between the edge's ends.
+fn settles(setting: Setting, edge: (Test, Test), steps: Steps) -> Bool {
+  (a, b) = (edge.0.setting, edge.1.setting)
+  (a.speed + b.speed - 2 * setting.speed).abs() / 2 < steps.speed
+    and (a.power + b.power - 2 * setting.power).abs() / 2 < steps.power
 }
 
 fn gap_around(setting: Setting, others: [Setting], scale: Scale) -> i128 {
@@ -85,6 +107,7 @@ fn gap_around(setting: Setting, others: [Setting], scale: Scale) -> i128 {
 fn candidates(mesh: Mesh, steps: Steps) -> List<Candidate> {
   claim every each in result { steps.allow(each.suggestion.setting) }
   claim every each in result { mesh.bounds.has(each.suggestion.setting) }
+  claim every each in result { each.is_on_boundary(mesh, steps) }
 
   var found = List<Candidate>()
   for (a, b) in mesh.edges {
@@ -102,6 +125,7 @@ fn candidates(mesh: Mesh, steps: Steps) -> List<Candidate> {
 // The multiples of the step on each side of the middle, or just the middle if it is one.
 fn near_middle(a: Level, b: Level, step: Span) -> List<Level> {
   claim every level in result { level % step == 0 }
+  claim every level in result { -2 * step < 2 * level - (a + b) < 2 * step }
 
   below = (a + b) / (2 * step) * step
   if 2 * below < a + b and Level.of(below + step) is some(above) { [below, above] } else { [below] }
@@ -122,5 +146,5 @@ fn candidate(setting: Setting, a: Test, b: Test, bounds: Rect) -> Candidate? {
     (b.outcome, a.outcome)
   }
 
-  Candidate { suggestion: Suggestion { setting, between }, gap: min(to_a, to_b) }
+  Candidate { suggestion: Suggestion { setting, between }, edge: (a, b), gap: min(to_a, to_b) }
 }

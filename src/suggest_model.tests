@@ -22,7 +22,12 @@ fn middle_levels(log: [Cut], a: Test, b: Test, axis: Int, step: Int) -> List<Int
 }
 
 // Nothing is suggested between two tests once an earlier suggestion is around their middle.
-fn worth_testing(log: [Cut], edges: [(Test, Test)], steps: Steps, earlier: [Setting]) -> List<Suggestion> {
+fn worth_testing(
+  log: [Cut],
+  edges: [(Test, Test)],
+  steps: Steps,
+  earlier: [Setting],
+) -> List<Suggestion> {
   spans = tested_spans(log)
   var places = List<Suggestion>()
   for (a, b) in edges {
@@ -56,7 +61,8 @@ pub fn turns(
   spans = tested_spans(log)
   var taken = log.map(cut => cut.setting), chosen = List<List<Suggestion>>()
   while chosen.size < count {
-    left = worth_testing(log, edges, steps, taken[log.size..]).filter(place => not taken.has(place.setting))
+    left = worth_testing(log, edges, steps, taken[log.size..])
+      .filter(place => not taken.has(place.setting))
     best = left.map(place => rank(place, taken, spans)).max() else break
     winners = left.filter(place => rank(place, taken, spans) == best)
     taken.push(winners[0].setting)
