@@ -1,5 +1,6 @@
 // These tests run the real main on a simulated machine.
 import server/scenarios { CommandResult, read_file, read_file_bytes, run_command, write_file }
+import ./drawing { seen_at }
 import ./samples { back_off_job, faster_job, random_job }
 
 const square = """
@@ -919,5 +920,33 @@ test "one test is suggested between two neighbors, and not one on each side of t
     expect run_saving("- {by_fifties}", input: input) == CommandResult { stdout }
     by_ones = run_saving("-", input: input).stdout
     expect by_ones.ends_with("  2. speed 2688, power 1000 (between clean and unfinished)\n")
+  })
+}
+
+test "two suggestions that are a few pixels apart can both be read in the plot" with scenarios {
+  input = """
+    speed,power,outcome
+    1000,1000,clean
+    1000,1040,clean
+    1000,3000,clean
+    3000,1000,burred
+    """
+  stdout = """
+    4 cuts at 4 settings: 3 clean, 1 burred, 0 burned, 0 unfinished
+
+    No setting is dependable yet. That takes a triangle of three clean tests.
+
+    Test next:
+      1. speed 2000, power 2000 (between clean and burred)
+      2. speed 2000, power 1000 (between clean and burred)
+      3. speed 2000, power 1020 (between clean and burred)
+
+    """
+  with_tool(() => {
+    expect run_saving("-", input: input) == CommandResult { exit_code: 1, stdout }
+    picture = read_file("plot.svg") else panic("the plot is saved")
+    (second, third) = (seen_at(picture, `#6b2fa0">2<`), seen_at(picture, `#6b2fa0">3<`))
+    expect second == [404.0, 599.5]
+    expect (third[0] - second[0]).hypot(third[1] - second[1]) >= 22.0
   })
 }
