@@ -6,6 +6,8 @@ import ./plane { Setting }
 // An x and a y, in pixels.
 pub type Spot = [F64; 2]
 
+pub fn distance(a: Spot, b: Spot) -> F64 { (a[0] - b[0]).hypot(a[1] - b[1]) }
+
 // The tested range takes up the middle 20 of 22 parts of an axis.
 fn share(range: (Int, Int), level: Int) -> F64 {
   (low, high) = range

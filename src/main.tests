@@ -1,6 +1,6 @@
 // These tests run the real main on a simulated machine.
 import server/scenarios { CommandResult, read_file, read_file_bytes, run_command, write_file }
-import ./drawing { seen_at }
+import ./drawing { distance, seen_at }
 import ./samples { back_off_job, faster_job, random_job }
 
 const square = """
@@ -947,6 +947,6 @@ test "two suggestions that are a few pixels apart can both be read in the plot" 
     picture = read_file("plot.svg") else panic("the plot is saved")
     (second, third) = (seen_at(picture, `#6b2fa0">2<`), seen_at(picture, `#6b2fa0">3<`))
     expect second == [404.0, 599.5]
-    expect (third[0] - second[0]).hypot(third[1] - second[1]) >= 22.0
+    expect distance(second, third) >= 22.0
   })
 }

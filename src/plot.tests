@@ -1,8 +1,8 @@
 import ./analysis as analyses { Request }
 import ./cuts { Cut }
-import ./drawing { is_at, is_moved, joins, seen_at, shapes, symbols }
+import ./drawing { distance, is_at, is_moved, joins, seen_at, shapes, symbols }
 import ./plane { Margin, Steps }
-import ./samples { at, back_off_job, cut_at, faster_job, grid, random_job }
+import ./samples { at, back_off_job, clustered_job, cut_at, faster_job, grid, random_job }
 
 const labels = Labels { title: "Steel", speed: "Speed", power: "Power" }
 
@@ -224,29 +224,65 @@ test "a trial is drawn at its settings, and only what's tested is shaded" (seed:
   }
 }
 
-// A number's circle is 20 pixels across.
-fn expect_readable_numbers(log: [Cut], request: Request) {
+// A number's disc, with its ring, is 22 pixels across, and so is the star. The SVG's rounding can
+// add or take 0.15. Returns how many numbers stand off from their settings.
+fn expect_readable_numbers(log: [Cut], request: Request) -> Int {
   found = analyses.analyze(log, request)
-  trial = found.plan.trial() else return
   picture = svg(found, labels)
-  var taken: List<drawing.Spot> = [seen_at(picture, star().text())]
-  for number in 1..=trial.cuts.size {
-    [x, y] = seen_at(picture, badge(number).text())
-    expect taken.all(other => (other[0] - x).hypot(other[1] - y) > 19.8)
-    expect 10.0 <= x <= 742.0 and 76.0 <= y <= 680.0
-    taken.push([x, y])
+  count = found.plan.trial()?.cuts.size else found.suggestions.size
+  var taken = symbols(picture, star().text()), unmoved = copy taken
+  var left_places = List<drawing.Spot>()
+  for number in 1..=count {
+    marker = "fill=\"{suggestion_ink}\">{number}<"
+    (place, seen) = (symbols(picture, marker)[0], seen_at(picture, marker))
+    expect taken.all(other => distance(other, seen) > 21.85)
+    expect 11.0 <= seen[0] <= 741.0 and 76.0 <= seen[1] <= 679.0
+    taken.push(seen)
+    if seen == place {
+      unmoved.push(place)
+      continue
+    }
+
+    [[start, end]] = shapes(picture, marker) else panic("a line ties it to its setting")
+    expect start == [0.0, 0.0] and distance([place[0] + end[0], place[1] + end[1]], seen) < 0.01
+    expect distance(place, seen) < 120.0
+    left_places.push(place)
   }
+
+  // A trial's numbers move together. Any other only moves if something is in its way.
+  if found.plan is not :found(_) {
+    expect left_places.all(place => unmoved.any(other => distance(other, place) < 22.15))
+  }
+
+  left_places.size
 }
 
 test "a trial's numbers stand off from a tiny box, and from a corner that's under the star" {
   (margin, steps) = (Margin { speed: 5, power: 5 }, Steps { speed: 5, power: 5 })
   request = Request { margin, steps, faster_within: each(at(6000, 1200), at(15, 20)) }
   expect plot_of(grid(["cc", "cc"]), request).contains("<path d='M0 0L16.0 -16.0'")
-  expect_readable_numbers(grid(["cc", "cc"]), request)
+  expect expect_readable_numbers(grid(["cc", "cc"]), request) > 0
 }
 
 test "no number of a trial is hidden by another, or by the star" (seed: u32) {
   set_time_limit(120s)
   (log, request) = faster_job(seed)
-  expect_readable_numbers(log, request)
+  _ = expect_readable_numbers(log, request)
+}
+
+test "up to twenty numbers can all be read, and only one that would be hidden moves" (seed: u32) {
+  set_time_limit(120s)
+  (log, request) = each(random_job(seed), clustered_job(seed))
+  _ = expect_readable_numbers(log, Request { ..request, suggestions: min(request.suggestions, 20) })
+}
+
+test "twenty numbers can be read in many crowds, even when they're all in one place" {
+  set_time_limit(120s)
+  var moved = Set<Int>()
+  for seed in 0..300 {
+    (log, request) = clustered_job(u64(seed))
+    moved.add(expect_readable_numbers(log, request))
+  }
+
+  expect moved.has(1) and moved.has(10) and moved.has(19) and moved.has(20)
 }

@@ -98,6 +98,25 @@ pub fn random_job(seed: u64) -> (List<Cut>, Request) {
   (log, request)
 }
 
+// A job whose suggestions crowd each other on the plot. Its cuts are in a patch from under a pixel to
+// a third of the plot across, at a corner, a side or the middle.
+pub fn clustered_job(seed: u64) -> (List<Cut>, Request) {
+  var rng = random.new(seed), log = grid(["nn", "nn"], 1_000_000)
+  size = [500, 20_000, 100_000, 300_000][rng.below(4)]
+  low = at(rng.below(3) * (1_000_000 - size) / 2, rng.below(3) * (1_000_000 - size) / 2)
+  for _ in 0..rng.between(2, 60) {
+    outcome = if rng.chance(0.5) { Outcome.clean } else { Outcome.burned }
+    log.push(cut_at(low.speed + rng.below(size), low.power + rng.below(size), outcome))
+  }
+
+  // A ring of failures keeps the clean cuts from neighboring the range's corners.
+  for corner in grid(["nnn", "n.n", "nnn"], size / 2) {
+    log.push(cut_at(low.speed + corner.setting.speed, low.power + corner.setting.power, :burned))
+  }
+
+  (log, Request { margin: none, steps: Steps { speed: 10, power: 10 }, suggestions: 20 })
+}
+
 // A random job that asks to back off. Its margins are small, so that they often fit.
 pub fn back_off_job(seed: u64) -> (List<Cut>, Request) {
   var rng = random.new(seed + 1)
