@@ -70,6 +70,8 @@ None.
 - The plot outlines the trial box and doesn't fill it. The axes widen to show the trial's cuts, and
   nothing outside the tested area is shaded. Where the numbers would hide each other or the box, or
   lie under the star, they stand off from their corners, each on a short line.
+- Any other number stands off if its disc, ring and all, would overlap the star or an earlier number
+  that stayed put. It goes to the nearest room in the plotting area, and may cover a test's mark.
 - The legend lists the first eight suggestions. The plot and the report have them all.
 - An `--out` whose first row names the three columns is refused, even if it begins with `<svg`. One
   that can't be read is kept too, with exit code 3.

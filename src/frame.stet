@@ -12,6 +12,14 @@ pub data Pixel { x: F64, y: F64 }
 
 pub fn Pixel.text(self) -> Text { "{@x.to_fixed(1)} {@y.to_fixed(1)}" }
 
+pub fn Pixel.plus(self, offset: Pixel) -> Pixel { Pixel { x: @x + offset.x, y: @y + offset.y } }
+
+pub fn Pixel.distance(self, other: Pixel) -> F64 { (@x - other.x).hypot(@y - other.y) }
+
+pub fn Pixel.is_in_plot(self) -> Bool {
+  F64(left) <= @x <= F64(right) and F64(top) <= @y <= F64(bottom)
+}
+
 // The range of one axis, which leaves some space around the tests.
 type Axis { low: F64, high: F64 }
 

@@ -4,6 +4,7 @@ import ./analysis { Analysis }
 import ./cuts { Outcome }
 import ./frame as frames { Frame, Pixel }
 import ./mesh { Mesh }
+import ./numbering
 import ./plane { Rect, Setting }
 import ./recommend { Recommendation }
 import ./region { Region }
@@ -36,17 +37,14 @@ pub fn svg(analysis: Analysis, labels: Labels) -> Text {
   frame = Frame.around(shown_ranges(analysis))
   chosen = analysis.verdict.recommendation()
   box: Html = if chosen is some(found) { margin_box(found, frame) } else { "" }
-  pointer: Html = if chosen is some(found) {
-    placed(frame.place(found.setting), star())
-  } else {
-    ""
-  }
+  star_place = chosen.map(found => frame.place(found.setting))
+  pointer: Html = if star_place is some(place) { placed(place, star()) } else { "" }
 
   planned_box: Html = if trial is some(found) { trial_box(found, frame) } else { "" }
-  numbers = if trial is some(found) and chosen is some(today) {
-    trial_marks(found, frame.place(today.setting), frame)
+  numbers = if trial is some(found) and star_place is some(place) {
+    trial_marks(found, place, frame)
   } else {
-    suggestion_marks(analysis.suggestions, frame)
+    suggestion_marks(analysis.suggestions, star_place, frame)
   }
 
   picture: Html = """
@@ -154,31 +152,32 @@ fn erratic_ring() -> Html {
   "<circle r='10.5' fill='none' stroke='{style(:clean).ink}' stroke-width='2'/>"
 }
 
-fn suggestion_marks(suggestions: [Suggestion], frame: Frame) -> List<Html> {
-  var marks = List<Html>()
-  for index, next in suggestions {
-    marks.push(placed(frame.place(next.setting), badge(index + 1)))
+fn suggestion_marks(suggestions: [Suggestion], star_place: Pixel?, frame: Frame) -> List<Html> {
+  places = suggestions.map(next => frame.place(next.setting))
+  offsets = numbering.offsets(places, star_place)
+
+  // The longest lines are drawn first, so that they run under the nearer numbers.
+  var order = List.filled_by(places.size, index => index)
+  order.sort_by(index => if offsets[index] is some(end) { -end.x.hypot(end.y) } else { 0.0 })
+  order.map(index => number_mark(index + 1, places[index], offsets[index]))
+}
+
+fn trial_marks(trial: Trial, star_place: Pixel, frame: Frame) -> List<Html> {
+  var marks = List<Html>(), gap = 0.0
+  while is_crowded(trial, gap, star_place, frame) { gap += 16.0 }
+  for index, cut in trial.cuts {
+    offset = if gap == 0.0 { none } else { outward(trial.box, cut, gap) }
+    marks.push(number_mark(index + 1, frame.place(cut), offset))
   }
 
   marks
 }
 
-// A number that stands off from its corner is tied to it by a line.
-fn trial_marks(trial: Trial, star_place: Pixel, frame: Frame) -> List<Html> {
-  var marks = List<Html>(), gap = 0.0
-  while is_crowded(trial, gap, star_place, frame) { gap += 16.0 }
-  for index, cut in trial.cuts {
-    offset = outward(trial.box, cut, gap).text()
-    symbol: Html = if gap == 0.0 {
-      badge(index + 1)
-    } else {
-      "<path d='M0 0L{offset}' stroke='{suggestion_ink}'/><g transform='translate({offset})'>{badge(index + 1)}</g>"
-    }
-
-    marks.push(placed(frame.place(cut), symbol))
-  }
-
-  marks
+// A number that stands off from its setting is tied to it by a line.
+fn number_mark(number: Int, place: Pixel, offset: Pixel?) -> Html {
+  end = offset?.text() else return placed(place, badge(number))
+  symbol: Html = "<path d='M0 0L{end}' stroke='{suggestion_ink}'/><g transform='translate({end})'>{badge(number)}</g>"
+  placed(place, symbol)
 }
 
 // Whether the numbers, this far out from their corners, would hide each other or the box, or lie
@@ -186,8 +185,7 @@ fn trial_marks(trial: Trial, star_place: Pixel, frame: Frame) -> List<Html> {
 fn is_crowded(trial: Trial, gap: F64, star_place: Pixel, frame: Frame) -> Bool {
   (low, high) = (frame.place(trial.box.low), frame.place(trial.box.high))
   min(high.x - low.x, low.y - high.y) + 2.0 * gap < 28.0 or trial.cuts.any(cut => {
-    (corner, offset) = (frame.place(cut), outward(trial.box, cut, gap))
-    (corner.x + offset.x - star_place.x).hypot(corner.y + offset.y - star_place.y) < 20.0
+    frame.place(cut).plus(outward(trial.box, cut, gap)).distance(star_place) < numbering.disc
   })
 }
 

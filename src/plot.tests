@@ -286,3 +286,9 @@ test "twenty numbers can be read in many crowds, even when they're all in one pl
 
   expect moved.has(1) and moved.has(10) and moved.has(19) and moved.has(20)
 }
+
+test "with more than twenty numbers, each is drawn at its setting" {
+  log = grid(["cr".repeat(30)])
+  expect plot_of(log, Request { margin: none, suggestions: 20 }).contains("<path d='M0 0L")
+  expect not plot_of(log, Request { margin: none, suggestions: 21 }).contains("<path d='M0 0L")
+}

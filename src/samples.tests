@@ -98,8 +98,8 @@ pub fn random_job(seed: u64) -> (List<Cut>, Request) {
   (log, request)
 }
 
-// A job whose suggestions crowd each other on the plot. Its cuts are in a patch from under a pixel to
-// a third of the plot across, at a corner, a side or the middle.
+// A job whose suggestions crowd each other on the plot. Its cuts are in a patch from under a pixel
+// to a third of the plot across, at a corner, a side or the middle.
 pub fn clustered_job(seed: u64) -> (List<Cut>, Request) {
   var rng = random.new(seed), log = grid(["nn", "nn"], 1_000_000)
   size = [500, 20_000, 100_000, 300_000][rng.below(4)]
