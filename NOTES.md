@@ -54,6 +54,7 @@ None.
   on each axis, from their middle, even one that was made for another pair.
 - Those suggestions stay within the tested ranges of speed and power, whatever the machine's limits.
   There may be fewer than were asked for, and there are none if every test had the same outcome.
+  If it's the steps that leave none, the report doesn't say so.
 - A setting's *trial box* reaches each margin, rounded up to whole steps, each way. A setting on the
   steps is *promising* if its box goes neither above the limits nor below the lowest tested speed or
   power, holds no failed test, even on its edge, and has each corner strictly nearer to some clean

@@ -121,3 +121,7 @@ Each of these follows the rules in NOTES.md, but could hurt a user.
 11. **Should the report say why it suggests nothing?** Take cuts at power 50 that are burned at speed
     1000, clean at 1500 and 2000, and burred at 2500. With `--power-step 20`, it says that no setting
     is dependable yet, and ends there. Nothing says that the step is why there's no "Test next".
+
+## Since then
+The three bugs are fixed. So are questions 1, 2, 6 and 8, as the owner asked on 2027-01-08. The owner
+settled the other questions as the program works, and README.md warns of 9 and 10.
