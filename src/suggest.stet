@@ -1,15 +1,16 @@
 // Suggests further tests where the boundary between outcomes is least certain.
 import ./cuts { Outcome }
 import ./mesh { Mesh }
-import ./plane { Level, Rect, Scale, Setting, Span, Steps }
+import ./plane { Level, Scale, Setting, Span, Steps }
 import ./survey { Test }
 
 // A setting to try, and the outcomes of the two tests that it lies between. Clean comes first.
 pub data Suggestion { setting: Setting, between: (Outcome, Outcome) }
 
 // `gap` is the squared distance to the nearest test or earlier suggestion. It starts as an upper
-// bound, and is only measured when the candidate comes to the front.
-type Candidate { suggestion: Suggestion, edge: (Test, Test), gap: i128 }
+// bound, and is only measured when the candidate comes to the front. `edge` is an index into the
+// mesh's edges, since the search for the front is slower if a candidate holds both tests.
+type Candidate { suggestion: Suggestion, edge: Size, gap: i128 }
 
 // The edge of the clean region comes first. A boundary between two failures is still worth a test
 // after that, since a clean strip may hide there. A tie goes to the faster setting.
@@ -40,9 +41,9 @@ pub spec fn probes_new_place(
 }
 
 spec fn Candidate.is_on_boundary(self, mesh: Mesh, steps: Steps) -> Bool {
-  mesh.edges.has(@edge)
-    and @edge.0.outcome != @edge.1.outcome
-    and is_at_middle(@suggestion.setting, @edge, steps)
+  @edge < mesh.edges.size
+    and mesh.edges[@edge].0.outcome != mesh.edges[@edge].1.outcome
+    and is_at_middle(@suggestion.setting, mesh.edges[@edge], steps)
 }
 
 // A boundary crosses each edge whose ends differ, and it's least certain where it's farthest from
@@ -78,7 +79,7 @@ pub fn further_tests(mesh: Mesh, steps: Steps, count: Size) -> List<Suggestion> 
 
     Candidate { suggestion, edge, gap } = waiting.swap_remove(front)
     if taken.has(suggestion.setting) { continue }
-    if chosen.any(earlier => settles(earlier.setting, edge, steps)) { continue }
+    if chosen.any(earlier => settles(earlier.setting, mesh.edges[edge], steps)) { continue }
 
     measured = gap_around(suggestion.setting, taken, scale)
     if measured < gap {
@@ -110,11 +111,11 @@ fn candidates(mesh: Mesh, steps: Steps) -> List<Candidate> {
   claim every each in result { each.is_on_boundary(mesh, steps) }
 
   var found = List<Candidate>()
-  for (a, b) in mesh.edges {
+  for edge, (a, b) in mesh.edges {
     if a.outcome == b.outcome { continue }
     for speed in near_middle(a.setting.speed, b.setting.speed, steps.speed) {
       for power in near_middle(a.setting.power, b.setting.power, steps.power) {
-        if candidate(Setting { speed, power }, a, b, mesh.bounds) is some(each) { found.push(each) }
+        if candidate(Setting { speed, power }, edge, mesh) is some(each) { found.push(each) }
       }
     }
   }
@@ -133,12 +134,13 @@ fn near_middle(a: Level, b: Level, step: Span) -> List<Level> {
 
 // A coarse step can round a setting past what the machine is known to manage, or so far from the
 // edge that it says nothing about it. Neither is a candidate.
-fn candidate(setting: Setting, a: Test, b: Test, bounds: Rect) -> Candidate? {
-  scale = bounds.scale()
+fn candidate(setting: Setting, edge: Size, mesh: Mesh) -> Candidate? {
+  (a, b) = mesh.edges[edge]
+  scale = mesh.bounds.scale()
   to_a = scale.distance_squared(setting, a.setting)
   to_b = scale.distance_squared(setting, b.setting)
   is_between = max(to_a, to_b) < scale.distance_squared(a.setting, b.setting)
-  if not is_between or not bounds.has(setting) { return none }
+  if not is_between or not mesh.bounds.has(setting) { return none }
 
   between = if Int(a.outcome) < Int(b.outcome) {
     (a.outcome, b.outcome)
@@ -146,5 +148,5 @@ fn candidate(setting: Setting, a: Test, b: Test, bounds: Rect) -> Candidate? {
     (b.outcome, a.outcome)
   }
 
-  Candidate { suggestion: Suggestion { setting, between }, edge: (a, b), gap: min(to_a, to_b) }
+  Candidate { suggestion: Suggestion { setting, between }, edge, gap: min(to_a, to_b) }
 }
