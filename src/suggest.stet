@@ -69,6 +69,9 @@ pub fn further_tests(mesh: Mesh, steps: Steps, count: Size) -> List<Suggestion> 
   var waiting = candidates(mesh, steps), chosen = List<Suggestion>()
   var taken = mesh.tests.map(test => test.setting)
   while chosen.size < count and waiting.find_max_by(each => each.priority()) is some(front) {
+    // The two about steps aren't needed, but without them the proof takes a much longer search.
+    invariant every each in waiting { steps.allow(each.suggestion.setting) }
+    invariant every next in chosen { steps.allow(next.setting) }
     invariant every each in waiting { each.is_on_boundary(mesh, steps) }
     invariant every earlier in chosen { taken.has(earlier.setting) }
     invariant every i, next in chosen {
