@@ -163,6 +163,23 @@ test "a quoted cell with a line break is refused at its row's first line, whatev
   expect (text, complaint(text)) == (text, "line {line}: {put_on_one_line}")
 }
 
+test "a line break in a heading is what's refused, though the rows look comma-separated" {
+  text = "speed;power;outcome;\"gas{each("\n", "\r\n", "\r")}used\"\n" + "N2,12,1\n".repeat(5)
+  expect is_log(text)
+  expect complaint(text) == "line 1: {put_on_one_line}"
+}
+
+test is_log {
+  "speed,power,outcome"                   => true
+  "\u{feff};;\r\n\nOutcome; Power ;SPEED" => true
+  "speed|speed|power|outcome\n\"bad row"  => true
+  "\"\n\"\nspeed,power,outcome"           => true
+  ""                                      => false
+  "speed,power\noutcome"                  => false
+  "Mild steel\nspeed,power,outcome"       => false
+  "speed,power,outcome,\"never closed\n1" => false
+}
+
 test "a blank row, a repeated heading or a space doesn't stop a good log" {
   text = each(
     "speed,power,outcome\n1,2,burned\n  \n",

@@ -23,6 +23,8 @@ pub const all_clean = """
 
   """
 
+pub const one_burred = all_clean + "3000,1400,burred\n"
+
 pub const mild_steel: [u8] = embed "../examples/mild-steel.csv"
 
 // These margins suit `square`, and the other two sets of options suit the logs in thousands.

@@ -1,6 +1,6 @@
 // Slowing down with --back-off.
 import server/scenarios { CommandResult, read_file, write_file }
-import ../main { all_clean, by_fifties, mild_steel, refusal, run_saving, with_tool }
+import ../main { all_clean, by_fifties, mild_steel, one_burred, refusal, run_saving, with_tool }
 
 const wide_and_clean = """
   speed,power,outcome
@@ -204,6 +204,21 @@ test "if no setting is slow enough, none is recommended, and the report gives th
       == CommandResult { exit_code: 1, stdout }
     expect run_saving("- {by_fifties} --back-off 33", input: all_clean).stdout
       .contains("Recommended: speed 1200, power 1300\n")
+  })
+}
+
+test "with nothing to back off to and no suggestions, the report ends with the fastest"
+    with scenarios {
+  stdout = """
+    5 cuts at 5 settings: 4 clean, 1 burred, 0 burned, 0 unfinished
+
+    No setting at least 40% below speed 1800 keeps ±200 speed and ±100 power.
+      without --back-off, the recommendation is speed 1800, power 1300
+
+    """
+  with_tool(() => {
+    expect run_saving("- {by_fifties} --suggest 0 --back-off 40", input: one_burred)
+      == CommandResult { exit_code: 1, stdout }
   })
 }
 

@@ -1,5 +1,5 @@
 // Reading the log.
-import server/scenarios { read_file, run_command }
+import server/scenarios { CommandResult, read_file, run_command }
 import ../main { by_fifties, margins, refusal, run_saving, square, with_tool }
 
 test "a missing or bad log is refused" with scenarios {
@@ -7,6 +7,46 @@ test "a missing or bad log is refused" with scenarios {
     expect run_saving("x {margins}") == refusal("\"x\": no such file or folder")
     expect run_saving("- {margins}", input: "speed,power,outcome\n")
       == refusal("there are no test cuts")
+  })
+}
+
+test "a mistyped outcome is refused at its line, and a blank line counts as one" with scenarios {
+  with_tool(() => {
+    expect run_saving("-", input: "speed,power,outcome\n1000,1000,clean\n\n2000,1000,burnt\n")
+      == refusal("line 4: the outcome should be clean, burred, burned or unfinished, not 'burnt'")
+  })
+}
+
+test "an untidy export is read, and each setting counts as its worst outcome" with scenarios {
+  input = "\u{feff}" + """
+    ;;;
+    Outcome; "Gas, bar, nozzle, focus" ; Power ;SPEED
+    Clean;"N2; 12 bar";1000;1000
+    CLEAN;"1/4"" plate";1000;2000
+    ;;;
+    clean;;1600;1000
+     clean ;;1600;2000
+    burred;;1000;3000
+    Unfinished;;1000;3000
+    burned;;1000;3000
+    clean;;1600;3000
+    burned;;1600;3000
+    burred;;1600;3000
+
+    """
+  stdout = """
+    10 cuts at 6 settings: 4 clean, 0 burred, 1 burned, 1 unfinished
+      speed 3000, power 1600 passed and failed, so it counts as burned
+
+    Recommended: speed 1800, power 1300
+      the fastest setting that keeps ±200 speed and ±100 power
+      margin box: speed 1600 to 2000, power 1200 to 1400
+      power has room for ±300
+
+    """
+  with_tool(() => {
+    expect run_saving("- {by_fifties} --suggest 0", input: input.replace("\n", "\r\n"))
+      == CommandResult { stdout }
   })
 }
 

@@ -1,6 +1,6 @@
 // The recommended setting, with margins and without.
 import server/scenarios { CommandResult }
-import ../main { margins, refusal, run_saving, square, with_tool }
+import ../main { margins, one_burred, refusal, run_saving, square, with_tool }
 
 test "the report gives the fastest setting" with scenarios {
   with_tool(() => {
@@ -31,6 +31,23 @@ test "the recommendation is on the machine's steps" with scenarios {
   })
 }
 
+test "a margin that doesn't fit still gets its suggestions" with scenarios {
+  stdout = """
+    5 cuts at 5 settings: 4 clean, 1 burred, 0 burned, 0 unfinished
+
+    No setting on the machine's steps keeps ±800 speed and ±200 power.
+      in those proportions, the most that fits is ±500 speed and ±125 power
+
+    Test next:
+      1. speed 2500, power 1200 (between clean and burred)
+
+    """
+  options = "--speed-margin 800 --power-margin 200 --speed-step 50 --power-step 50 --suggest 1"
+  with_tool(() => {
+    expect run_saving("- {options}", input: one_burred) == CommandResult { exit_code: 1, stdout }
+  })
+}
+
 test "with no margins, the setting with the most room is recommended" with scenarios {
   with_tool(() => {
     ran = run_saving("cuts.csv")
@@ -46,6 +63,27 @@ test "a margin that doesn't fit exits with 1" with scenarios {
     expect ran.exit_code == 1
     expect ran.stdout.contains("No setting on the machine's steps keeps ±200 speed and ±10 power.")
     expect ran.stdout.contains("the most that fits is ±100 speed and ±5 power\n")
+  })
+}
+
+test "the most room is the same share of each range, though the power may have more"
+    with scenarios {
+  stdout = """
+    5 cuts at 5 settings: 4 clean, 1 burred, 0 burned, 0 unfinished
+
+    Recommended: speed 1500, power 1300
+      the setting with the most room: ±500 speed and ±150 power
+      margin box: speed 1000 to 2000, power 1150 to 1450
+      power has room for ±300
+
+    Test next:
+      1. speed 2500, power 1200 (between clean and burred)
+      2. speed 2500, power 1500 (between clean and burred)
+
+    """
+  with_tool(() => {
+    expect run_saving("- --speed-step 50 --power-step 50 --suggest 3", input: one_burred)
+      == CommandResult { stdout }
   })
 }
 

@@ -1,6 +1,6 @@
 // Where the plot goes, and what --out may replace.
 import server/scenarios { CommandResult, read_file, read_file_bytes, run_command, write_file }
-import ../main { by_fifties, refusal, run_saving, square, with_tool }
+import ../main { by_fifties, one_burred, refusal, run_saving, square, with_tool }
 
 const kept = "--out names a file that isn't empty or a plot, so it was left as it is"
 
@@ -54,6 +54,16 @@ test "the plot replaces no log, wherever the cuts came from" with scenarios {
   })
 }
 
+test "a log that begins with <svg is kept, even if a heading runs over two lines" with scenarios {
+  headings = each("<svg file>", "<svg file>,\"first\nsecond\"", "<svg file>,\"first\rsecond\"")
+  old_log = "{headings},speed,power,outcome\nbracket,1000,1000,clean\n"
+  with_tool(() => {
+    write_file("old.csv", old_log)
+    expect run_command("- -o old.csv", input: one_burred) == refusal(kept)
+    expect read_file("old.csv") == old_log
+  })
+}
+
 test "the plot doesn't replace a log that can't be read as one" with scenarios {
   old_log = each(
     concat(["speed,power,outcome,1/4\" plate\n1000,1000,clean,\n1500,1000,burred,\n"]),
@@ -89,7 +99,8 @@ test "whatever a file holds, it's replaced just if it's empty or begins with <sv
 
 test "a plot that can't be saved exits with 3" with scenarios {
   with_tool(() => {
-    expect run_command("cuts.csv -o missing/plot.svg").exit_code == 3
+    ran = run_command("cuts.csv -o missing/plot.svg")
+    expect ran.exit_code == 3 and ran.stdout == "" and ran.stderr.contains("missing")
   })
 }
 

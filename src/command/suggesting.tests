@@ -16,6 +16,32 @@ test "a log with one outcome calls for a wider range" with scenarios {
   })
 }
 
+test "tests on one line have no dependable region, but get suggestions" with scenarios {
+  input = """
+    speed,power,outcome
+    1000,1500,burned
+    2000,1500,clean
+    2600,1500,clean
+    4000,1500,burred
+    4400,1500,unfinished
+
+    """
+  stdout = """
+    5 cuts at 5 settings: 2 clean, 1 burred, 1 burned, 1 unfinished
+
+    No setting is dependable yet. That takes a triangle of three clean tests.
+
+    Test next:
+      1. speed 3300, power 1500 (between clean and burred)
+      2. speed 1500, power 1500 (between clean and burned)
+      3. speed 4200, power 1500 (between burred and unfinished)
+
+    """
+  with_tool(() => {
+    expect run_saving("- {by_fifties}", input: input) == CommandResult { exit_code: 1, stdout }
+  })
+}
+
 test "one test is suggested between two neighbors, and not one on each side of their middle"
     with scenarios {
   input = """
