@@ -1,4 +1,5 @@
 // Reads the shop's log of test cuts.
+import arrays
 import csv
 import unicode
 import ./plane { Level, Setting, max_level }
@@ -12,35 +13,76 @@ pub data BadLog { message: Text }
 
 // Reads CSV with the columns speed, power and outcome, in any order and among any others.
 pub fn parse(text: Str) -> List<Cut> {
-  cuts = read_rows(text) catch csv.ParseError(e) { fail BadLog { message: "{e}" } }
+  cuts = read_cuts(text) catch csv.ParseError(e) { fail BadLog { message: "{e}" } }
   if cuts.is_empty() { fail BadLog { message: "there are no test cuts" } }
   cuts
 }
 
-// Whether the first row names the three columns, even if the rest can't be read.
+// Whether the headings name the three columns. `parse` may still refuse the log.
 pub fn is_log(text: Str) -> Bool { find_separator(text) is not none }
 
-// Each line is read by itself, so that a quote in a note, such as a ditto mark, can't make one cell
-// of the lines below it.
-fn read_rows(text: Str) -> List<Cut> {
-  // With no header, the likeliest separator gives the most helpful complaint.
+fn read_cuts(text: Str) -> List<Cut> {
+  // With no headings, the likeliest separator gives the most helpful complaint.
   separator = find_separator(text) else csv.guess_separator(text)
   strict = without_spaces_around_quotes(text, separator)
-  var header: Columns? = none, cuts = List<Cut>()
-  for index, line in strict.trim_prefix("\u{feff}").lines() {
-    row = read_row(line, index + 1, separator)
-    if is_blank(row.cells) { continue }
-    if header is some(columns) {
-      cuts.push(read_cut(row, columns))
-    } else {
-      header = read_header(row)
-    }
-  }
+  var rows = Rows { lines: strict.trim_prefix("\u{feff}").lines(), separator }
+  headings = rows.next() else return []
+  columns = find_columns(headings)
 
+  var cuts = List<Cut>()
+  while rows.next() is some(row) { cuts.push(read_cut(row, columns)) }
   cuts
 }
 
+const separators: List<csv.Separator> = [',', ';', '\t', '|']
+
+// The separator with which the headings name the three columns.
+fn find_separator(text: Str) -> csv.Separator? {
+  start = unwrapped_start(text)
+  for separator in separators {
+    strict = without_spaces_around_quotes(start, separator)
+    var rows = Rows { lines: strict.lines(), separator }
+    some(headings) = rows.next() catch _ { none } else continue
+    if column_names.all(name => not headings.columns_named(name).is_empty()) { return separator }
+  }
+
+  none
+}
+
+// The text as far as the first line with a letter, which is enough to hold the headings. A line
+// break inside quotes becomes a space, since a log whose heading wraps is still a log: it has to be
+// safe from --out, and to be refused for that line break and not for its separator.
+fn unwrapped_start(text: Str) -> Text {
+  var start = "", is_quoted = false, has_letter = false
+  for char in text.chars {
+    if char == '"' { is_quoted = not is_quoted }
+    if char is 'a'..='z' | 'A'..='Z' { has_letter = true }
+    start.push_char(if is_quoted and char is '\r' | '\n' { ' ' } else { char })
+    if char == '\n' and has_letter and not is_quoted { break }
+  }
+
+  start
+}
+
+fn without_spaces_around_quotes(text: Str, separator: csv.Separator) -> Text {
+  csv.repair(text, separator, csv.Leniency { trim_around_quotes: true })
+}
+
 data Row { line: Size, cells: List<Text> }
+
+// The rows that aren't blank, of which the first is the headings. Each line is read by itself, so
+// that a quote in a note, such as a ditto mark, can't make one cell of the lines below it.
+type Rows { lines: List<Str>, separator: csv.Separator, lines_read: Size = 0 }
+
+fn Rows.next(edit self) -> Row? {
+  while @lines.get(@lines_read) is some(text) {
+    @lines_read += 1
+    row = read_row(text, @lines_read, @separator)
+    if not is_blank(row.cells) { return row }
+  }
+
+  none
+}
 
 fn read_row(text: Str, line: Size, separator: csv.Separator) -> Row {
   // A CR on its own is a line break too, but not one that may end a row.
@@ -60,57 +102,36 @@ fn runs_on(line: Size) -> BadLog {
   BadLog { message: "line {line}: {problem}" }
 }
 
-const separators: List<csv.Separator> = [',', ';', '\t', '|']
-
-// The separator with which the first row names the three columns.
-fn find_separator(text: Str) -> csv.Separator? {
-  for separator in separators {
-    strict = without_spaces_around_quotes(text, separator)
-    var rows = csv.reader(strict, separator)
-    _ = next_row(edit rows) catch _ { continue }
-    names = rows.row.map(cell => word(cell))
-    if names.has("speed") and names.has("power") and names.has("outcome") { return separator }
-  }
-
-  none
-}
-
-fn without_spaces_around_quotes(text: Str, separator: csv.Separator) -> Text {
-  csv.repair(text, separator, csv.Leniency { trim_around_quotes: true })
-}
-
-fn next_row(edit rows: csv.Reader) -> Bool {
-  while rows.next() {
-    if not is_blank(rows.row) { return true }
-  }
-
-  false
-}
-
 // Spreadsheets export a blank row as a line of separators.
 fn is_blank(cells: [Text]) -> Bool { cells.all(cell => word(cell).is_empty()) }
 
 fn word(cell: Str) -> Text { unicode.trim(cell).lower_ascii() }
 
+const column_names: [Str; 3] = ["speed", "power", "outcome"]
+
 // Where each row has the three cells that matter, and how many it has in all.
 data Columns { speed: Size, power: Size, outcome: Size, count: Size }
 
-fn read_header(row: Row) -> Columns {
-  Columns {
-    speed: find_column(row, "speed"),
-    power: find_column(row, "power"),
-    outcome: find_column(row, "outcome"),
-    count: row.cells.size,
+fn find_columns(headings: Row) -> Columns {
+  [speed, power, outcome] = arrays.map(column_names, name => find_column(headings, name))
+  Columns { speed, power, outcome, count: headings.cells.size }
+}
+
+fn find_column(headings: Row, name: Str) -> Size {
+  match headings.columns_named(name) {
+    [column] => column
+    [] => fail BadLog { message: "the first line names no {name} column" }
+    else => fail csv.ParseError { line: headings.line, kind: :duplicate_column }
   }
 }
 
-fn find_column(row: Row, name: Str) -> Size {
-  if row.cells.count(cell => word(cell) == name) > 1 {
-    fail csv.ParseError { line: row.line, kind: :duplicate_column }
+fn Row.columns_named(self, name: Str) -> List<Size> {
+  var columns = List<Size>()
+  for column, cell in @cells {
+    if word(cell) == name { columns.push(column) }
   }
 
-  row.cells.find_where(cell => word(cell) == name)
-    else fail BadLog { message: "the first line names no {name} column" }
+  columns
 }
 
 fn read_cut(row: Row, columns: Columns) -> Cut {
