@@ -5,6 +5,7 @@ import system
 import ./analysis { Analysis, Request }
 import ./back_off { Percent }
 import ./cuts { BadLog, Cut }
+import ./destination
 import ./plane { Level, Margin, Rect, Setting, Span, Steps }
 import ./plot { Labels }
 import ./report
@@ -59,12 +60,12 @@ fn Options.limits(self, log: [Cut]) -> Setting? {
   }
 }
 
+// One of the machine's limits is below a level that it has already cut at.
+data LowLimit { option: Text, highest: Level }
+
 fn limit_in_force(option: Str, given: Span?, highest: Level) -> Level {
   limit = given else return highest
-  if limit < highest {
-    fail BadLog { message: "{option} is below {highest}, the highest in the log" }
-  }
-
+  if limit < highest { fail LowLimit { option, highest } }
   limit
 }
 
@@ -74,20 +75,6 @@ fn Options.margin(self) -> Margin? {
 
 fn Options.labels(self) -> Labels {
   Labels { title: @title, speed: @speed_label, power: @power_label }
-}
-
-// Where to save the plot. It's none if the plot is printed, which --out can ask for by name.
-fn Options.plot_path(self) -> Path? {
-  out = try @out
-  if names_stdout(out) { none } else { out.path() }
-}
-
-fn names_stdout(out: cli.File) -> Bool {
-  out.text() is "/dev/stdout" | "/dev/fd/1" | "/proc/self/fd/1"
-}
-
-fn names_stderr(out: cli.File) -> Bool {
-  out.text() is "/dev/stderr" | "/dev/fd/2" | "/proc/self/fd/2"
 }
 
 table Exit    | code: u8 {
@@ -100,33 +87,24 @@ table Exit    | code: u8 {
 // An older spreadsheet's notes may not be UTF-8, but the columns that matter are ASCII.
 fn read_text(path: Path?) -> Text { io.reader_or_stdin(path).read_all().utf8_lossy() }
 
-// This goes by what's in the file, since a pipe doesn't say where the cuts came from. A standard
-// stream may lead to a file, but that's only added to, so it just mustn't be a log.
-fn must_keep(out: cli.File) -> Bool {
-  path = out.path()
-  if io.stat(path)?.kind != :file { return false }
-  is_stream = names_stdout(out) or names_stderr(out)
-  if not is_stream and not is_empty_or_svg(path) { return true }
-  cuts.is_log(read_text(path))
-}
-
-fn is_empty_or_svg(path: Path) -> Bool {
-  var file = io.reader(path)
-  file.fill("<svg".size) == 0 or file.buffered().starts_with("<svg")
+fn read_log(path: Path?) -> List<Cut> {
+  cuts.parse(read_text(path)) catch io.Error(reason) { fail BadLog { message: "{reason}" } }
 }
 
 fn write_results(found: Analysis, options: Options) {
-  if options.out is some(file) and must_keep(file) {
-    problem = "names a file that isn't empty or a plot, so it was left as it is"
-    fail BadLog { message: "--out {problem}" }
-  }
-
-  out = options.plot_path()
+  out = destination.for_plot(options.out)
   picture = plot.svg(found, options.labels())
   io.save_or_print(out, add => add(picture))
 
   words = report.text(found)
   if out is none { io.print_error(words.trim_end()) } else { io.write_stdout(words) }
+}
+
+fn run(options: Options) -> Exit {
+  log = read_log(options.file.path())
+  found = analysis.analyze(log, options.request(log))
+  write_results(found, options)
+  if found.verdict.recommendation() is none { :no_setting } else { :recommended }
 }
 
 fn stop(exit: Exit, message: Str) -> u8 {
@@ -135,21 +113,16 @@ fn stop(exit: Exit, message: Str) -> u8 {
 
 fn main() -> u8 {
   options = cli.read<Options>("process-window") catch e { return cli.report(e) }
-  log = cuts.parse(read_text(options.file.path())) catch e {
-    return match e {
+  run(options).code catch e {
+    match e {
       BadLog(bad) => stop(:bad_input, bad.message)
-      io.Error(reason) => stop(:bad_input, "{reason}")
-    }
-  }
+      LowLimit(low) =>
+        stop(:bad_input, "{low.option} is below {low.highest}, the highest in the log")
+      destination.Refused(_) =>
+        stop(:bad_input, "--out names a file that isn't empty or a plot, so it was left as it is")
 
-  request = options.request(log) catch bad { return stop(:bad_input, bad.message) }
-  found = analysis.analyze(log, request)
-  write_results(found, options) catch e {
-    return match e {
-      BadLog(bad) => stop(:bad_input, bad.message)
+      // A log that can't be read is a BadLog, so this came from the output.
       io.Error(reason) => stop(:lost_output, "{reason}")
     }
   }
-
-  if found.verdict.recommendation() is none { Exit.no_setting.code } else { Exit.recommended.code }
 }
