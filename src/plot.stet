@@ -6,15 +6,12 @@ import ./frame as frames { Frame, Pixel }
 import ./glyphs
 import ./legend
 import ./mesh { Mesh }
-import ./numbering
-import ./plane { Rect, Setting }
-import ./recommend { Recommendation }
+import ./numbering { Number }
+import ./plane { Rect }
 import ./region { Region }
 import ./report
 import ./shading
-import ./suggest { Suggestion }
 import ./survey { Test }
-import ./trial { Trial }
 
 pub data Labels { title: Text, speed: Text, power: Text }
 
@@ -22,19 +19,10 @@ const width = 1000
 const height = 690
 
 pub fn svg(analysis: Analysis, labels: Labels) -> Text {
-  trial = analysis.plan.trial()
   frame = Frame.around(shown_ranges(analysis))
-  chosen = analysis.verdict.recommendation()
-  box: Html = if chosen is some(found) { margin_box(found, frame) } else { "" }
-  star_place = chosen.map(found => frame.place(found.setting))
-  pointer: Html = if star_place is some(place) { glyphs.placed(place, glyphs.star()) } else { "" }
-
-  planned_box: Html = if trial is some(found) { trial_box(found, frame) } else { "" }
-  numbers = if trial is some(found) and star_place is some(place) {
-    trial_marks(found, place, frame)
-  } else {
-    suggestion_marks(analysis.suggestions, star_place, frame)
-  }
+  star_place = analysis.verdict.recommendation().map(chosen => frame.place(chosen.setting))
+  star: Html = if star_place is some(place) { glyphs.placed(place, glyphs.star()) } else { "" }
+  numbers = numbering.arrange(analysis, star_place, frame).map(number => number_mark(number))
 
   picture: Html = """
     <svg xmlns="http://www.w3.org/2000/svg" width="{width}" height="{height}" viewBox="0 0 {width} {height}" font-family="Helvetica, Arial, sans-serif" font-size="13" fill="#222">
@@ -46,10 +34,10 @@ pub fn svg(analysis: Analysis, labels: Labels) -> Text {
     {shades(analysis.mesh, frame)}
     {dependable_region(analysis.region, frame)}
     {edges(analysis.mesh, frame)}
-    {box}{planned_box}
+    {boxes(analysis, frame)}
     {test_marks(analysis.mesh.tests, frame)}
     {numbers}
-    {pointer}
+    {star}
     {legend.draw(analysis)}
     </svg>
 
@@ -91,15 +79,18 @@ fn dependable_region(region: Region, frame: Frame) -> Html {
     """
 }
 
-fn margin_box(chosen: Recommendation, frame: Frame) -> Html {
-  outline = path(chosen.box().corners().map(corner => frame.place(corner)))
-  "<g id='margin-box'>{glyphs.dashed_box(outline)}</g>"
+fn boxes(analysis: Analysis, frame: Frame) -> Html {
+  chosen = analysis.verdict.recommendation() else return ""
+  margin_box: Html = "<g id='margin-box'>{glyphs.dashed_box(box_path(chosen.box(), frame))}</g>"
+  trial = analysis.plan.trial() else return margin_box
+  """
+    {margin_box}
+    <g id='trial-box'>{glyphs.hollow_box(box_path(trial.box, frame))}</g>
+    """
 }
 
-// It starts a line of its own, so that a plot with no trial has no blank one.
-fn trial_box(trial: Trial, frame: Frame) -> Html {
-  outline = path(trial.box.corners().map(corner => frame.place(corner)))
-  "\n<g id='trial-box'>{glyphs.hollow_box(outline)}</g>"
+fn box_path(box: Rect, frame: Frame) -> Text {
+  path(box.corners().map(corner => frame.place(corner)))
 }
 
 fn edges(mesh: Mesh, frame: Frame) -> Html {
@@ -124,46 +115,10 @@ fn test_marks(tests: [Test], frame: Frame) -> List<Html> {
   marks
 }
 
-fn suggestion_marks(suggestions: [Suggestion], star_place: Pixel?, frame: Frame) -> List<Html> {
-  places = suggestions.map(next => frame.place(next.setting))
-  offsets = numbering.offsets(places, star_place)
-
-  // The longest lines are drawn first, so that they run under the nearer numbers.
-  var order = List.filled_by(places.size, index => index)
-  order.sort_by(index => if offsets[index] is some(end) { -end.x.hypot(end.y) } else { 0.0 })
-  order.map(index => number_mark(index + 1, places[index], offsets[index]))
-}
-
-fn trial_marks(trial: Trial, star_place: Pixel, frame: Frame) -> List<Html> {
-  var marks = List<Html>(), gap = 0.0
-  while is_crowded(trial, gap, star_place, frame) { gap += 16.0 }
-  for index, cut in trial.cuts {
-    offset = if gap == 0.0 { none } else { outward(trial.box, cut, gap) }
-    marks.push(number_mark(index + 1, frame.place(cut), offset))
-  }
-
-  marks
-}
-
 // A number that stands off from its setting is tied to it by a line.
-fn number_mark(number: Int, place: Pixel, offset: Pixel?) -> Html {
-  end = offset?.text() else return glyphs.placed(place, glyphs.badge(number))
-  symbol: Html = "<path d='M0 0L{end}' stroke='{glyphs.suggestion_ink}'/><g transform='translate({end})'>{glyphs.badge(number)}</g>"
-  glyphs.placed(place, symbol)
-}
-
-// Whether the numbers, this far out from their corners, would hide each other or the box, or lie
-// under the star.
-fn is_crowded(trial: Trial, gap: F64, star_place: Pixel, frame: Frame) -> Bool {
-  (low, high) = (frame.place(trial.box.low), frame.place(trial.box.high))
-  min(high.x - low.x, low.y - high.y) + 2.0 * gap < 28.0 or trial.cuts.any(cut => {
-    frame.place(cut).plus(outward(trial.box, cut, gap)).distance(star_place) < numbering.disc
-  })
-}
-
-fn outward(box: Rect, corner: Setting, gap: F64) -> Pixel {
-  Pixel {
-    x: if corner.speed == box.low.speed { -gap } else { gap },
-    y: if corner.power == box.low.power { gap } else { -gap },
-  }
+fn number_mark(number: Number) -> Html {
+  badge = glyphs.badge(number.value)
+  end = number.offset?.text() else return glyphs.placed(number.place, badge)
+  symbol: Html = "<path d='M0 0L{end}' stroke='{glyphs.suggestion_ink}'/><g transform='translate({end})'>{badge}</g>"
+  glyphs.placed(number.place, symbol)
 }

@@ -2,8 +2,10 @@ import ./analysis as analyses { Request }
 import ./cuts { Cut }
 import ./drawing { distance, is_at, is_moved, joins, seen_at, shapes, symbols }
 import ./glyphs { badge, dependable_tint, erratic_ring, mark, star, style, suggestion_ink }
-import ./plane { Margin, Steps }
+import ./plane { Margin, Setting, Steps }
+import ./recommend { Recommendation }
 import ./samples { at, back_off_job, clustered_job, cut_at, faster_job, grid, random_job }
+import ./trial { Trial }
 
 const labels = Labels { title: "Steel", speed: "Speed", power: "Power" }
 
