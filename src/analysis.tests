@@ -144,15 +144,15 @@ fn judged_back_off(log: [Cut], request: Request) -> Text {
 
   percent = request.back_off else panic("the job backs off")
   from = BackOff { fastest, percent }
-  top_speed = fastest.setting.speed * (100 - percent) / 100
-  judge = Judge(log, request.steps, found).up_to(top_speed)
+  slow_enough = fastest.setting.speed * (100 - percent) / 100
+  judge = Judge(log, request.steps, found).up_to(slow_enough)
   chosen = found.verdict.recommendation() else {
     expect found.verdict == :none_slower(from) and not judge.finds_room_for(fastest.margin)
     return "none slower"
   }
 
   expect found.verdict == :backed_off(chosen, from) and chosen.margin == fastest.margin
-  expect chosen.setting.speed <= top_speed
+  expect chosen.setting.speed <= slow_enough
   judge.expect_backed_off(chosen, fastest.setting)
 }
 

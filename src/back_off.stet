@@ -2,7 +2,7 @@
 import ./fit
 import ./plane { Level, Margin, Setting, Span, Steps, max_level }
 import ./recommend { Recommendation }
-import ./region { Region }
+import ./region { Region, Speeds }
 
 pub type Percent = Int where 1 <= it <= 50
 
@@ -59,7 +59,7 @@ pub fn BackOff.choose(self, region: Region, steps: Steps) -> Recommendation? {
   }
 
   margin = @fastest.margin
-  found = try region.fastest_up_to(@top_speed(steps), margin, steps)
+  found = try region.fastest(margin, steps, Speeds { high: @aim(steps) })
   same_power = Setting { ..@fastest.setting, speed: found.speed }
   if region.fits(same_power, margin, steps) {
     with_its_room(same_power, region, margin, steps)
@@ -68,8 +68,8 @@ pub fn BackOff.choose(self, region: Region, steps: Steps) -> Recommendation? {
   }
 }
 
-// The fastest speed with the percent taken off, rounded down to a step.
-pub fn BackOff.top_speed(self, steps: Steps) -> Level {
+// The speed to aim for: the fastest with the percent taken off, rounded down to a step.
+pub fn BackOff.aim(self, steps: Steps) -> Level {
   claim result % steps.speed == 0
   claim every setting: Setting {
     if setting.speed % steps.speed == 0 { @allows(setting) == (setting.speed <= result) }

@@ -100,7 +100,7 @@ test "the model makes the same choice, in many cases of each kind" {
 
     // Each dial is either where the ticket's arithmetic puts it, or has had to move.
     kind = chosen.map(
-      it => (it.setting.speed == from.top_speed(steps), it.setting.power == fastest.setting.power)
+      it => (it.setting.speed == from.aim(steps), it.setting.power == fastest.setting.power)
     )
     counts.increment(kind)
   }

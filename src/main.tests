@@ -74,7 +74,7 @@ fn numbers_to_report(found: Analysis) -> List<Int> {
 
     numbers.extend([margin.speed, margin.power])
     if found.verdict is :backed_off(_, from) {
-      (aim, old_power) = (from.top_speed(found.steps), from.fastest.setting.power)
+      (aim, old_power) = (from.aim(found.steps), from.fastest.setting.power)
       if speed < aim { numbers.extend([aim, from.drop_to(chosen.setting)]) }
       if power != old_power { numbers.extend([old_power, power]) }
     }

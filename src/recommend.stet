@@ -3,7 +3,7 @@ import ./cuts { Cut }
 import ./fit
 import ./mesh { Mesh }
 import ./plane { Margin, Rect, Setting, Span, Steps, max_level }
-import ./region { Region }
+import ./region { Region, Speeds }
 import ./safety
 
 pub data Recommendation {
@@ -108,6 +108,7 @@ pub fn most_room_beside(
   claim result.setting.speed == found.speed and result.margin == margin
   claim has_most_room(result, region, steps)
 
+  same_speed = Speeds { low: found.speed, high: found.speed }
   spec var too_much = max_level + 1
   room = last_where(margin.power, max_level, power => {
     invariant every other: Setting {
@@ -116,12 +117,12 @@ pub fn most_room_beside(
       }
     }
 
-    fits = region.fit_at_speed(found.speed, Margin { ..margin, power }, steps) is not none
+    fits = region.fastest(Margin { ..margin, power }, steps, same_speed) is not none
     spec too_much = if fits { too_much } else { power }
     fits
   })
 
-  setting = region.fit_at_speed(found.speed, Margin { ..margin, power: room }, steps)
+  setting = region.fastest(Margin { ..margin, power: room }, steps, same_speed)
     else panic("that margin fits")
   proof fit.smaller_margins_fit(region, steps, margin)
 

@@ -1,7 +1,7 @@
 // The dependable region, and the search for the fastest margin box that fits in it.
 import ./fit
 import ./mesh { Mesh, Triangle }
-import ./plane { Level, Margin, Rect, Scale, Setting, Span, Steps, is_in_triangle }
+import ./plane { Level, Margin, Rect, Scale, Setting, Span, Steps, is_in_triangle, max_level }
 
 part region_proof
 
@@ -66,51 +66,25 @@ pub fn dependable(mesh: Mesh) -> Region {
   Region { triangles, outline }
 }
 
-// Returns the fastest setting on the machine's steps whose margin box lies in the region. Among
-// equally fast ones, it's the one with the lowest power.
-pub fn Region.fastest(self, margin: Margin, steps: Steps) -> Setting? {
-  claim if result is some(found) { fit.keeps(self, steps, found, margin) }
-  claim every other: Setting {
-    if fit.keeps(self, steps, other, margin) { result is some(found) and not beats(other, found) }
-  }
+// The speeds that a search may choose from, including both ends. By default, that's all of them.
+pub data Speeds { low: Level = 0, high: Level = max_level }
 
-  @search(try @candidates(margin, steps), margin, steps)
-}
+pub spec fn Speeds.allow(self, setting: Setting) -> Bool { @low <= setting.speed <= @high }
 
-// The same, among the settings with one speed, which has to be on the machine's steps.
-pub fn Region.fit_at_speed(self, speed: Level, margin: Margin, steps: Steps) -> Setting? {
-  require speed % steps.speed == 0
+// Returns the fastest setting, at one of these speeds and on the machine's steps, whose margin box
+// lies in the region. Among equally fast ones, it's the one with the lowest power.
+pub fn Region.fastest(self, margin: Margin, steps: Steps, speeds: Speeds = Speeds {}) -> Setting? {
   claim if result is some(found) {
-    found.speed == speed and fit.keeps(self, steps, found, margin)
+    speeds.allow(found) and fit.keeps(self, steps, found, margin)
   }
 
   claim every other: Setting {
-    if other.speed == speed and fit.keeps(self, steps, other, margin) {
+    if speeds.allow(other) and fit.keeps(self, steps, other, margin) {
       result is some(found) and not beats(other, found)
     }
   }
 
-  Rect { low, high } = try @candidates(margin, steps)
-  if not (low.speed <= speed <= high.speed) { return none }
-  @search(Rect { low: Setting { ..low, speed }, high: Setting { ..high, speed } }, margin, steps)
-}
-
-// The same, among the settings that are no faster than a speed on the machine's steps.
-pub fn Region.fastest_up_to(self, speed: Level, margin: Margin, steps: Steps) -> Setting? {
-  require speed % steps.speed == 0
-  claim if result is some(found) {
-    found.speed <= speed and fit.keeps(self, steps, found, margin)
-  }
-
-  claim every other: Setting {
-    if other.speed <= speed and fit.keeps(self, steps, other, margin) {
-      result is some(found) and not beats(other, found)
-    }
-  }
-
-  Rect { low, high } = try @candidates(margin, steps)
-  if speed < low.speed { return none }
-  @search(Rect { low, high: Setting { ..high, speed: min(high.speed, speed) } }, margin, steps)
+  @search(try @candidates(margin, steps, speeds), margin, steps)
 }
 
 // Whether the setting is on the machine's steps, and its margin box lies in the region.
@@ -118,7 +92,7 @@ pub fn Region.fits(self, setting: Setting, margin: Margin, steps: Steps) -> Bool
   claim result == fit.keeps(self, steps, setting, margin)
 
   steps.allow(setting)
-    and @candidates(margin, steps) is some(settings)
+    and @candidates(margin, steps, Speeds {}) is some(settings)
     and settings.has(setting)
     and @search(Rect.at(setting), margin, steps) is not none
 }
@@ -165,23 +139,29 @@ fn Region.has(self, setting: Setting) -> Bool {
   @triangles.any(corners => is_in_triangle(corners[0], corners[1], corners[2], setting))
 }
 
-// The settings whose margin boxes lie in the rectangle around the region. The corners are on steps.
-fn Region.candidates(self, margin: Margin, steps: Steps) -> Rect? {
+// The settings at these speeds whose margin boxes lie in the rectangle around the region. The
+// corners are on steps.
+fn Region.candidates(self, margin: Margin, steps: Steps, speeds: Speeds) -> Rect? {
   claim if result is some(settings) { is_aligned(settings, steps) }
   claim every setting: Setting {
     if fit.is_on_steps(steps, setting) {
-      fit.is_within_extent(self, setting, margin)
+      (speeds.allow(setting) and fit.is_within_extent(self, setting, margin))
         == (result is some(settings) and settings.has(setting))
     }
   }
 
   if @outline.is_empty() { return none }
   Rect { low, high } = Rect.around(@outline.map(side => side[0]))
-  speeds = try on_steps(low.speed + margin.speed, high.speed - margin.speed, steps.speed)
-  powers = try on_steps(low.power + margin.power, high.power - margin.power, steps.power)
+  (slowest, fastest) = try on_steps(
+    max(low.speed + margin.speed, speeds.low),
+    min(high.speed - margin.speed, speeds.high),
+    steps.speed,
+  )
+  (weakest, strongest) =
+    try on_steps(low.power + margin.power, high.power - margin.power, steps.power)
   Rect {
-    low: Setting { speed: speeds.0, power: powers.0 },
-    high: Setting { speed: speeds.1, power: powers.1 },
+    low: Setting { speed: slowest, power: weakest },
+    high: Setting { speed: fastest, power: strongest },
   }
 }
 

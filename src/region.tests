@@ -55,11 +55,12 @@ test "the largest range is searched to the unit" {
 
 test "a search up to a speed passes over a faster island, and the gap before it" {
   region = region_of(grid(["cccrcc", "cccrcc"]))
-  expect [99, 45, 44, 15, 14, 5, 4].map(speed => region.fastest_up_to(speed, both(5), Steps {}))
-    == [at(45, 5), at(45, 5), at(15, 5), at(15, 5), at(14, 5), at(5, 5), none]
+  expect [99, 45, 44, 15, 14, 5, 4].map(
+    speed => region.fastest(both(5), Steps {}, Speeds { high: speed })
+  ) == [at(45, 5), at(45, 5), at(15, 5), at(15, 5), at(14, 5), at(5, 5), none]
 }
 
-test "the model agrees on each setting, and on the fastest up to each speed" {
+test "the model agrees on each setting, and on the fastest up to each speed and at it" {
   seed = each(0..24)
   mesh = meshes.triangulate(survey.merge(random_log(u64(seed))))
   region = dependable(mesh)
@@ -74,6 +75,8 @@ test "the model agrees on each setting, and on the fastest up to each speed" {
       if fits { fastest = at(speed, power) }
     }
 
-    if speed % steps.speed == 0 { expect region.fastest_up_to(speed, margin, steps) == fastest }
+    expect region.fastest(margin, steps, Speeds { high: speed }) == fastest
+    expect region.fastest(margin, steps, Speeds { low: speed, high: speed })
+      == if fastest?.speed == speed { fastest } else { none }
   }
 }

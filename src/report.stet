@@ -84,7 +84,7 @@ fn verdict_lines(verdict: Verdict, steps: Steps) -> List<Text> {
 
 // What a back-off did besides taking the percent off the speed.
 fn surprise_lines(setting: Setting, from: BackOff, steps: Steps) -> List<Text> {
-  (aim, drop) = (from.top_speed(steps), from.drop_to(setting))
+  (aim, drop) = (from.aim(steps), from.drop_to(setting))
   var lines = List<Text>()
   if setting.speed < aim {
     lines.push("  no power keeps the margin at speed {aim}, so this is {drop}% below")
