@@ -201,7 +201,9 @@ pub fn analyze(log: [Cut], request: Request) -> Analysis {
 
   mesh = meshes.triangulate(survey.merge(log))
   region = regions.dependable(mesh)
-  verdict = decide(log, mesh, region, request)
+  verdict = decide(region, mesh.bounds, request)
+  verdict.check(log, mesh, request.steps)
+
   plan: Plan = if request.faster_within is some(limits) and verdict is :fastest(today) {
     trial.plan(mesh, today, request.steps, limits)
   } else {
@@ -213,22 +215,19 @@ pub fn analyze(log: [Cut], request: Request) -> Analysis {
   Analysis { cut_count: log.size, steps: request.steps, mesh, region, verdict, plan, suggestions }
 }
 
-fn decide(log: [Cut], mesh: Mesh, region: Region, request: Request) -> Verdict {
-  claim result.is_true_of(region, mesh.bounds, request)
-  claim if result.recommendation() is some(chosen) {
-    recommend.is_sound(chosen, log, request.steps)
-  }
+fn decide(region: Region, tested: Rect, request: Request) -> Verdict {
+  claim result.is_true_of(region, tested, request)
 
   if region.triangles.is_empty() { return :no_region }
 
   steps = request.steps
   proof fit.smaller_margins_fit(region, steps, Margin { speed: 1, power: 1 })
   if request.margin is some(margin) {
-    if recommend.choose(log, mesh, region, margin, steps) is some(chosen) {
+    if recommend.fastest_with_most_room(region, margin, steps) is some(chosen) {
       percent = request.back_off else return :fastest(chosen)
       from = BackOff { fastest: chosen, percent }
       slower = from.choose(region, steps) else return :none_slower(from)
-      return :backed_off(slower.checked(log, mesh, steps), from)
+      return :backed_off(slower, from)
     }
 
     widest = recommend.widest_margin(region, margin, steps) else return :no_room
@@ -236,8 +235,20 @@ fn decide(log: [Cut], mesh: Mesh, region: Region, request: Request) -> Verdict {
   }
 
   // Room is measured as the same share of the tested range on each axis.
-  scale = mesh.bounds.scale()
+  scale = tested.scale()
   shape = Margin { speed: scale.speed, power: scale.power }
   widest = recommend.widest_margin(region, shape, steps) else return :no_room
-  :roomiest(recommend.choose(log, mesh, region, widest, steps) else panic("that margin fits"))
+  :roomiest(recommend.fastest_with_most_room(region, widest, steps) else panic("that margin fits"))
+}
+
+// This is the one place where recommendations are checked against the log. The setting that a
+// back-off starts from is checked too, since the report gives it.
+fn Verdict.check(self, log: [Cut], mesh: Mesh, steps: Steps) {
+  claim if @recommendation() is some(chosen) { recommend.is_sound(chosen, log, steps) }
+  claim if self is :backed_off(_, from) | :none_slower(from) {
+    recommend.is_sound(from.fastest, log, steps)
+  }
+
+  if @recommendation() is some(chosen) { chosen.check(log, mesh, steps) }
+  if self is :backed_off(_, from) | :none_slower(from) { from.fastest.check(log, mesh, steps) }
 }

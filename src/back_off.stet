@@ -49,8 +49,8 @@ spec fn has_exact_room(chosen: Recommendation, region: Region, steps: Steps) -> 
     }
 }
 
-// Returns the setting to recommend instead, not yet checked against a log. A slower cut isn't
-// always a safer one, so the margin may call for another power, or for a speed that's slower still.
+// Returns the setting to recommend instead. A slower cut isn't always a safer one, so the margin
+// may call for another power, or for a speed that's slower still.
 pub fn BackOff.choose(self, region: Region, steps: Steps) -> Recommendation? {
   claim if result is some(chosen) {
     @leads_to(chosen, region, steps)

@@ -59,33 +59,15 @@ fn Recommendation.passes_check(self, log: [Cut], mesh: Mesh, steps: Steps) -> Bo
     and safety.is_safe(log, mesh.triangles, Rect.at(@setting).grown(@room()))
 }
 
-pub fn Recommendation.checked(self, log: [Cut], mesh: Mesh, steps: Steps) -> Recommendation {
-  claim result == self and is_sound(self, log, steps)
+// Stops the program unless the log itself shows that the setting is safe.
+pub fn Recommendation.check(self, log: [Cut], mesh: Mesh, steps: Steps) {
+  claim is_sound(self, log, steps)
 
   if not @passes_check(log, mesh, steps) { panic("the search chose a setting that isn't safe") }
-  self
 }
 
 // Returns the fastest setting that keeps the margin. Among equally fast ones, it's the one with the
 // most room for error in power.
-pub fn choose(
-  log: [Cut],
-  mesh: Mesh,
-  region: Region,
-  margin: Margin,
-  steps: Steps,
-) -> Recommendation? {
-  claim if result is some(chosen) { chosen.margin == margin and is_sound(chosen, log, steps) }
-  claim if result is some(chosen) {
-    is_best(chosen, region, steps)
-  } else {
-    fit.none_keeps(region, steps, margin)
-  }
-
-  (try fastest_with_most_room(region, margin, steps)).checked(log, mesh, steps)
-}
-
-// The same choice, not yet checked against a log.
 pub fn fastest_with_most_room(region: Region, margin: Margin, steps: Steps) -> Recommendation? {
   claim if result is some(chosen) {
     chosen.margin == margin and is_best(chosen, region, steps)

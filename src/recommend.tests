@@ -6,7 +6,9 @@ import ./survey
 
 fn chosen_for(log: [Cut], margin: Margin, steps: Steps = Steps {}) -> Recommendation? {
   mesh = meshes.triangulate(survey.merge(log))
-  choose(log, mesh, regions.dependable(mesh), margin, steps)
+  chosen = try fastest_with_most_room(regions.dependable(mesh), margin, steps)
+  chosen.check(log, mesh, steps)
+  chosen
 }
 
 const five = Margin { speed: 5, power: 5 }
