@@ -1,6 +1,7 @@
-import ./exact_model { fits, tested_range, tested_spans }
+import ./exact_model { fits }
 import ./model
-import ./samples { at, back_off_job, cut_at, grid, random_job, random_log }
+import ./ranges { tested_range, tested_spans }
+import ./samples { at, back_off_job, cut_at, grid, mesh_of, random_job, random_log }
 
 // Every multiple of the step in the range. If there are more than about 20, it's that many spread
 // over the range, and those next to the level that was chosen.
@@ -174,7 +175,7 @@ test "the model agrees with many back-offs of each kind" {
 }
 
 test "the exact model agrees with the one that clips areas" {
-  mesh = meshes.triangulate(survey.merge(random_log(u64(each(0..6)))))
+  mesh = mesh_of(random_log(u64(each(0..6))))
   margin = each(Margin { speed: 1, power: 1 }, Margin { speed: 4, power: 2 })
   for speed in 0..25 {
     for power in 0..25 {

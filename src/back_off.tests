@@ -1,15 +1,15 @@
+import ./analysis { Request }
 import ./cuts { Cut }
-import ./mesh as meshes { Mesh }
+import ./mesh { Mesh }
 import ./model
 import ./region as regions
-import ./samples { at, cut_at, grid, random_log }
-import ./survey
+import ./samples { at, crowded_job, cut_at, grid, mesh_of }
 
 const two = Margin { speed: 2, power: 2 }
 
 // The backed-off setting and its room in power, for margins of 2.
 fn backed_off(log: [Cut], percent: Percent, steps: Steps = Steps {}) -> (Setting, Int)? {
-  region = regions.dependable(meshes.triangulate(survey.merge(log)))
+  region = regions.dependable(mesh_of(log))
   fastest = recommend.fastest_with_most_room(region, two, steps) else panic("the margin fits")
   chosen = try BackOff { fastest, percent }.choose(region, steps)
   (chosen.setting, chosen.power_room)
@@ -89,16 +89,17 @@ test "the model makes the same choice, in many cases of each kind" {
   set_time_limit(120s)
   var counts = Map<(Bool, Bool)?, Int>()
   for seed in 0..1500 {
-    mesh = meshes.triangulate(survey.merge(random_log(u64(seed))))
+    (log, request) = crowded_job(u64(seed), max_power_step: 2)
+    Request { margin: some(margin), steps, back_off: some(percent), .. } =
+      request else panic("the job backs off")
+    mesh = mesh_of(log)
     region = regions.dependable(mesh)
-    margin = Margin { speed: 1 + seed % 3, power: 1 + seed / 3 % 2 }
-    steps = Steps { speed: 1 + seed / 6 % 3, power: 1 + seed / 18 % 2 }
     fastest = recommend.fastest_with_most_room(region, margin, steps) else continue
-    from = BackOff { fastest, percent: 1 + seed * 7 / 3 % 50 }
+    from = BackOff { fastest, percent }
     chosen = from.choose(region, steps)
     expect (seed, chosen) == (seed, modeled(mesh, from, steps))
 
-    // Each dial is either where the ticket's arithmetic puts it, or has had to move.
+    // The speed may have had to drop below the aim, and the power may have had to move.
     kind = chosen.map(
       it => (it.setting.speed == from.aim(steps), it.setting.power == fastest.setting.power)
     )

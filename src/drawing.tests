@@ -1,7 +1,7 @@
 // Reads shapes back out of the SVG, and works out where they belong without the plot's own frame.
 import ./cuts { Cut }
-import ./exact_model { tested_range }
 import ./plane { Setting }
+import ./ranges { tested_range }
 
 // An x and a y, in pixels.
 pub type Spot = [F64; 2]

@@ -1,26 +1,13 @@
 // A slow model of when a margin box fits, which is exact over the whole range of settings. It has
 // no outline, and looks for a failed triangle in the box, so it shares none of the search's
 // geometry.
-import ./cuts { Cut }
 import ./mesh { Mesh, Triangle }
 import ./plane { Margin, Setting }
 
 // A speed and a power, which may be out of range.
-pub type Point = [Int; 2]
+type Point = [Int; 2]
 
-pub fn point(setting: Setting) -> Point { [setting.speed, setting.power] }
-
-// The lowest and the highest level in the log, on axis 0 for speed or 1 for power.
-pub fn tested_range(log: [Cut], axis: Int) -> (Int, Int) {
-  levels = log.map(cut => point(cut.setting)[axis]).sorted()
-  (levels[0], levels[levels.size - 1])
-}
-
-// The size of each tested range. A range of one level counts as 1.
-pub fn tested_spans(log: [Cut]) -> Point {
-  (speeds, powers) = (tested_range(log, 0), tested_range(log, 1))
-  [max(speeds.1 - speeds.0, 1), max(powers.1 - powers.0, 1)]
-}
+fn point(setting: Setting) -> Point { [setting.speed, setting.power] }
 
 fn holds(triangle: Triangle, at: Point) -> Bool {
   for i in 0..3 {

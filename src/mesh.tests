@@ -1,9 +1,6 @@
 import ./cuts { Cut }
 import ./plane { Setting }
-import ./samples { Row, at, cut_at, grid, small_log }
-import ./survey
-
-fn mesh_of(log: [Cut]) -> Mesh { triangulate(survey.merge(log)) }
+import ./samples { Row, at, cut_at, grid, mesh_of, small_log }
 
 fn Mesh.joins(self, a: Setting, b: Setting) -> Bool {
   @edges.any(

@@ -1,13 +1,11 @@
 import random
 import ./cuts { Cut }
-import ./mesh as meshes
-import ./samples { at, cut_at, grid, random_log }
-import ./survey
+import ./samples { at, cut_at, grid, mesh_of, random_log }
 import ./trial_model
 
 // The promising powers, with steps and a reach of 5 on both axes.
 fn powers_at(speed: Level, log: [Cut], limits: Setting) -> List<Int> {
-  mesh = meshes.triangulate(survey.merge(log))
+  mesh = mesh_of(log)
   boxes(mesh, speed, Margin { speed: 5, power: 5 }, Steps { speed: 5, power: 5 }, limits)
     .map(box => box.low.power + 5)
 }
@@ -39,6 +37,6 @@ test "the model lists the same boxes, inside the tested ranges and beyond" (seed
   reach = Margin { speed: steps.speed * rng.between(1, 2), power: steps.power * rng.between(1, 3) }
   limits = at(rng.between(24, 40), rng.between(24, 60))
   speed = steps.speed * rng.between(0, 40 / steps.speed)
-  expect boxes(meshes.triangulate(survey.merge(log)), speed, reach, steps, limits)
+  expect boxes(mesh_of(log), speed, reach, steps, limits)
     == trial_model.promising_boxes(log, speed, reach, steps, limits)
 }

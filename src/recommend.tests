@@ -1,11 +1,9 @@
-import ./mesh as meshes
 import ./model
 import ./region as regions
-import ./samples { at, cut_at, grid, random_log }
-import ./survey
+import ./samples { at, cut_at, grid, mesh_of, random_log }
 
 fn chosen_for(log: [Cut], margin: Margin, steps: Steps = Steps {}) -> Recommendation? {
-  mesh = meshes.triangulate(survey.merge(log))
+  mesh = mesh_of(log)
   chosen = try fastest_with_most_room(regions.dependable(mesh), margin, steps)
   chosen.check(log, mesh, steps)
   chosen
@@ -27,7 +25,7 @@ test "a setting that fails on a second try moves the recommendation away" {
 
 test "the choice is the fastest, and none as fast has more room" (seed: u16, power: samples.Small) {
   log = random_log(seed)
-  mesh = meshes.triangulate(survey.merge(log))
+  mesh = mesh_of(log)
   margin = Margin { speed: 2, power: power + 1 }
   steps = Steps { speed: 1, power: 2 }
   chosen = chosen_for(log, margin, steps)
@@ -43,7 +41,7 @@ test "the check refuses room in power that reaches a failed cut, or leaves the t
   (picture, most) =
     each((["ccc", "cnc", "ccc", "ccc", "ccc"], 9), (["ccc", "ccc", "ccc", "ccc", "..."], 10))
   log = grid(picture)
-  mesh = meshes.triangulate(survey.merge(log))
+  mesh = mesh_of(log)
   chosen = Recommendation { setting: at(10, 20), margin: five, power_room: most }
   expect chosen.passes_check(log, mesh, Steps {})
   expect not Recommendation { ..chosen, power_room: most + 1 }.passes_check(log, mesh, Steps {})
@@ -59,7 +57,7 @@ test "any log and margin pass the safety check" (
 }
 
 test "the widest margin fits, and the next size up doesn't" (seed: u16) {
-  mesh = meshes.triangulate(survey.merge(random_log(seed)))
+  mesh = mesh_of(random_log(seed))
   steps = Steps { speed: 2, power: 1 }
   widest = widest_margin(regions.dependable(mesh), Margin { speed: 12, power: 24 }, steps)
   if widest is some(margin) {

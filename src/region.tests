@@ -1,17 +1,15 @@
 import ./cuts { Cut }
-import ./mesh as meshes
 import ./model
-import ./samples { at, grid, random_log }
-import ./survey
+import ./samples { at, grid, mesh_of, random_log }
 
-fn region_of(log: [Cut]) -> Region { dependable(meshes.triangulate(survey.merge(log))) }
+fn region_of(log: [Cut]) -> Region { dependable(mesh_of(log)) }
 
 fn both(size: Int) -> Margin { Margin { speed: size, power: size } }
 
 test "the search agrees with trying every setting" {
   var found = 0
   for seed in 0..300 {
-    mesh = meshes.triangulate(survey.merge(random_log(u64(seed))))
+    mesh = mesh_of(random_log(u64(seed)))
     margin = Margin { speed: 1 + seed % 3, power: 1 + seed / 3 % 4 }
     steps = Steps { speed: 1 + seed / 12 % 3, power: 1 + seed / 36 % 3 }
     expected = model.fastest(mesh, margin, steps)
@@ -62,7 +60,7 @@ test "a search up to a speed passes over a faster island, and the gap before it"
 
 test "the model agrees on each setting, and on the fastest up to each speed and at it" {
   seed = each(0..24)
-  mesh = meshes.triangulate(survey.merge(random_log(u64(seed))))
+  mesh = mesh_of(random_log(u64(seed)))
   region = dependable(mesh)
   margin = Margin { speed: 1 + seed % 3, power: 1 + seed / 3 % 2 }
   steps = Steps { speed: 1 + seed / 6 % 2, power: 1 + seed / 12 }

@@ -1,24 +1,11 @@
 import ./analysis as analyses { Request }
-import ./cuts { Cut }
-import ./samples { back_off_job, random_log }
+import ./samples { back_off_job, crowded_job }
 
 // The largest whole percent of one speed that the other is below it.
 fn percent_below(fast: Int, slow: Int) -> Int {
   var percent = 0
   while 100 * slow <= (100 - (percent + 1)) * fast { percent += 1 }
   percent
-}
-
-// Crowded tests leave more gaps in the dependable region, which a back-off has to cross.
-fn crowded_job(seed: u64) -> (List<Cut>, Request) {
-  number = Int(seed)
-  request = Request {
-    margin: Margin { speed: 1 + number % 3, power: 1 + number / 3 % 2 },
-    steps: Steps { speed: 1 + number / 6 % 3 },
-    back_off: 1 + number * 7 / 3 % 50,
-  }
-
-  (random_log(seed), request)
 }
 
 test "a back-off tells of each way that it differs from what was asked, and of no other" {

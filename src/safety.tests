@@ -1,9 +1,7 @@
-import ./mesh as meshes
-import ./samples { at, cut_at, grid }
-import ./survey
+import ./samples { at, cut_at, grid, mesh_of }
 
 fn passes(log: [Cut], low: Setting, high: Setting) -> Bool {
-  is_safe(log, meshes.triangulate(survey.merge(log)).triangles, Rect { low, high })
+  is_safe(log, mesh_of(log).triangles, Rect { low, high })
 }
 
 test "a failed cut spoils a box, even on its edge or beside a clean one" {
@@ -25,6 +23,6 @@ test "a box has to stay in the hull, and not just the rectangle around it" {
 }
 
 test "a triangle whose corners weren't all cut vouches for nothing" {
-  hints = meshes.triangulate(survey.merge(grid(["cc", "cc"]))).triangles
+  hints = mesh_of(grid(["cc", "cc"])).triangles
   expect not is_safe(grid(["..", "cc"]), hints, Rect { low: at(1, 1), high: at(2, 2) })
 }

@@ -3,8 +3,10 @@
 import random
 import ./analysis { Request }
 import ./cuts { Cut, Outcome }
-import ./exact_model { tested_range, tested_spans }
+import ./mesh as meshes { Mesh }
 import ./plane { Level, Margin, Setting, Span, Steps }
+import ./ranges { tested_range, tested_spans }
+import ./survey
 
 pub type Small = Int where 0 <= it <= 5
 pub data Row { speed: Small, power: Small, outcome: Outcome }
@@ -14,6 +16,8 @@ pub fn at(speed: Level, power: Level) -> Setting { Setting { speed, power } }
 pub fn cut_at(speed: Level, power: Level, outcome: Outcome) -> Cut {
   Cut { setting: at(speed, power), outcome }
 }
+
+pub fn mesh_of(log: [Cut]) -> Mesh { meshes.triangulate(survey.merge(log)) }
 
 pub fn small_log(rows: [Row]) -> List<Cut> {
   rows.map(row => cut_at(row.speed, row.power, row.outcome))
@@ -124,6 +128,19 @@ pub fn back_off_job(seed: u64) -> (List<Cut>, Request) {
   [across, up] = tested_spans(log)
   margin = Margin { speed: rng.between(1, across / 8 + 1), power: rng.between(1, up / 8 + 1) }
   (log, Request { ..usual, margin, back_off: rng.between(1, 50) })
+}
+
+// A job that backs off among crowded tests, which leave more gaps in the dependable region to
+// cross. Its step in power is from 1 to `max_power_step`.
+pub fn crowded_job(seed: u64, max_power_step: Span = 1) -> (List<Cut>, Request) {
+  number = Int(seed)
+  request = Request {
+    margin: Margin { speed: 1 + number % 3, power: 1 + number / 3 % 2 },
+    steps: Steps { speed: 1 + number / 6 % 3, power: 1 + number / 18 % max_power_step },
+    back_off: 1 + number * 7 / 3 % 50,
+  }
+
+  (random_log(seed), request)
 }
 
 // A random job that asks for a faster trial. Its limits are the log's highest levels, or up to

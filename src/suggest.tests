@@ -1,11 +1,9 @@
 import ./cuts { Cut }
-import ./mesh as meshes
-import ./samples { at, cut_at, grid, random_job, random_log }
+import ./samples { at, cut_at, grid, mesh_of, random_job, random_log }
 import ./suggest_model
-import ./survey
 
 fn settings_for(log: [Cut], count: Size, steps: Steps = Steps {}) -> List<Setting> {
-  further_tests(meshes.triangulate(survey.merge(log)), steps, count).map(next => next.setting)
+  further_tests(mesh_of(log), steps, count).map(next => next.setting)
 }
 
 test "the widest gap in the boundary comes first" {
@@ -47,7 +45,7 @@ test "of equally uncertain places, the faster comes first, and then the lower po
 
 // Returns how many suggestions there were, once the model has agreed with them all.
 fn judged(log: [Cut], steps: Steps, count: Size) -> Size {
-  mesh = meshes.triangulate(survey.merge(log))
+  mesh = mesh_of(log)
   found = further_tests(mesh, steps, count)
   expected = suggest_model.turns(log, mesh.edges, steps, count)
   expect found.map(next => next.setting) == expected.map(winners => winners[0].setting)

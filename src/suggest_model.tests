@@ -1,13 +1,13 @@
 // A slow model of which tests to suggest, written from NOTES.md. It takes only the mesh's edges
 // from the program, and measures every distance afresh from the log.
 import ./cuts { Cut, Outcome }
-import ./exact_model { Point, point, tested_range, tested_spans }
 import ./plane { Setting, Steps }
+import ./ranges { level_on, tested_range, tested_spans }
 import ./suggest { Suggestion }
 import ./survey { Test }
 
 // The squared distance in shares of the tested ranges, times a constant that keeps it whole.
-pub fn distance(a: Setting, b: Setting, spans: Point) -> i128 {
+fn distance(a: Setting, b: Setting, spans: [Int; 2]) -> i128 {
   (across, up) = (a.speed - b.speed, a.power - b.power)
   i128(across * across) * (spans[1] * spans[1]) + i128(up * up) * (spans[0] * spans[0])
 }
@@ -15,7 +15,7 @@ pub fn distance(a: Setting, b: Setting, spans: Point) -> i128 {
 // The machine's levels in the tested range that are less than a step from the middle of two tests.
 fn middle_levels(log: [Cut], a: Test, b: Test, axis: Int, step: Int) -> List<Int> {
   (low, high) = tested_range(log, axis)
-  sum = point(a.setting)[axis] + point(b.setting)[axis]
+  sum = level_on(axis, a.setting) + level_on(axis, b.setting)
   [-2, -1, 0, 1, 2]
     .map(offset => (sum / 2 / step + offset) * step)
     .filter(level => (2 * level - sum).abs() < 2 * step and low <= level <= high)
@@ -73,7 +73,7 @@ pub fn turns(
 }
 
 // Beside a clean test, then farthest from what's taken, then faster, then at the lower power.
-fn rank(place: Suggestion, taken: [Setting], spans: Point) -> (Bool, i128, Int, Int) {
+fn rank(place: Suggestion, taken: [Setting], spans: [Int; 2]) -> (Bool, i128, Int, Int) {
   Suggestion { setting, between } = place
   nearest = taken.map(other => distance(setting, other, spans)).min() else panic("there's a cut")
   (between.0 == :clean or between.1 == :clean, nearest, setting.speed, -setting.power)

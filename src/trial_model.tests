@@ -3,11 +3,17 @@
 // one.
 import ./analysis { Request }
 import ./cuts { Cut }
-import ./exact_model { tested_range, tested_spans }
 import ./plane { Margin, Rect, Setting, Steps }
+import ./ranges { tested_range, tested_spans }
 import ./samples { at }
-import ./suggest_model { distance }
 import ./trial { Plan, Trial }
+
+// The squared distance with each axis stretched to the product of the spans. The model of
+// suggestions has its own, so that one slip can't change both.
+fn distance(a: Setting, b: Setting, spans: [Int; 2]) -> i128 {
+  (across, up) = (i128((a.speed - b.speed) * spans[1]), i128((a.power - b.power) * spans[0]))
+  across * across + up * up
+}
 
 fn is_nearer_clean(log: [Cut], failed: [Setting], corner: Setting) -> Bool {
   spans = tested_spans(log)
