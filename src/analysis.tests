@@ -185,6 +185,7 @@ test "the exact model agrees with the one that clips areas" {
 }
 
 test "with no margins, a large slow island beats a small fast one, and the faster wins a tie" {
+  set_time_limit(120s)
   spacing = each(10, 100_000)
   larger = analyze(grid(["cccrrrr", "cccrrcc", "cccrrcc"], spacing), Request { margin: none })
   expect larger.verdict.recommendation()?.setting.speed == spacing

@@ -73,46 +73,16 @@ fn random_cell(edit rng: random.Rng, column: Str, cut: Cut, notes: [Text]) -> Te
   }
 }
 
-// A few cuts, and a log of them. Its columns are in any order, and the others hold these notes.
-fn log_with_notes(seed: u64, other_columns: [Text], notes: [Text]) -> (List<Cut>, Text) {
-  var rng = random.new(seed), columns: List<Text> = ["speed", "power", "outcome"]
-  columns.extend(other_columns.first_items(rng.between(1, other_columns.size)))
-  rng.shuffle(edit columns)
-
-  cuts = copy random_log(seed).first_items(rng.between(1, 5))
-  var rows: List<List<Text>> = [columns]
-  for cut in cuts {
-    rows.push(columns.map(name => random_cell(edit rng, name, cut, notes)))
-  }
-
-  separator = [",", ";", "\t", "|"][rng.below(4)]
-  (cuts, rows.map(cells => cells.join(separator) + "\n").join(""))
-}
-
-test "whatever quotes are typed in the notes, every cut is read or the log is refused" {
-  set_time_limit(120s)
-  notes: List<Text> = ["", "ok", "3", `"`, `"`, ` "`, `"rough`, `1/4"`, `"rough"`]
-  var accepted = 0
-  for seed in 0..20_000 {
-    (cuts, text) = log_with_notes(u64(seed), ["note", "gas", "nozzle", `"by`], notes)
-    found = parse(text) catch _ { continue }
-    expect (text, found) == (text, cuts)
-    accepted += 1
-  }
-
-  expect accepted > 500
-}
-
-// A line of a log, and the cut that it records. Any cell may be blank or mistyped, and then it
-// records none.
-fn typed_line(edit rng: random.Rng, columns: [Text], cut: Cut) -> (List<Text>, Cut?) {
-  notes: List<Text> = ["", "", "ok", `"`, `"`, ` "`, `"rough`, `1/4"`, `"rough"`]
+// A line of a log, and the cut that it records. With this chance, some of its cells are blank or
+// mistyped, and then it records none.
+fn typed_line(edit rng: random.Rng, columns: [Text], cut: Cut, typos: F64) -> (List<Text>, Cut?) {
+  notes: List<Text> = ["", "", "ok", "3", `"`, `"`, ` "`, `"rough`, `1/4"`, `"rough"`]
   var cells = columns.map(name => random_cell(edit rng, name, cut, notes))
-  if rng.chance(0.7) { return (cells, cut) }
+  if not rng.chance(typos) { return (cells, cut) }
 
   var is_whole = true
   for at, name in columns {
-    if name == "note" or rng.chance(0.2) { continue }
+    if name is not "speed" | "power" | "outcome" or rng.chance(0.2) { continue }
     cells[at] = ["", "", "1800.0", "burnt"][rng.below(4)]
     is_whole = false
   }
@@ -120,26 +90,38 @@ fn typed_line(edit rng: random.Rng, columns: [Text], cut: Cut) -> (List<Text>, C
   (cells, if is_whole { cut } else { none })
 }
 
+// A log with stray quotes in its notes, and what each line that isn't blank records. Its columns
+// are in any order. Some logs have mistyped cells too, and some have mixed line endings.
+fn typed_log(seed: u64) -> (Text, List<Cut?>) {
+  var rng = random.new(seed), columns: List<Text> = ["speed", "power", "outcome", "note"]
+  more: List<Text> = ["gas", "nozzle", `"by`]
+  if rng.chance(0.5) { columns.extend(more.first_items(rng.between(1, 3))) }
+  rng.shuffle(edit columns)
+  separator = [",", ";", "\t", "|"][rng.below(4)]
+  typos = [0.0, 0.3][rng.below(2)]
+  endings: List<Text> = if rng.chance(0.5) { ["\n"] } else { ["\n", "\n", "\r\n", "\r"] }
+
+  var text = columns.join(separator), recorded = List<Cut?>()
+  for cut in random_log(seed).first_items(rng.between(1, 5)) {
+    (cells, meant) = typed_line(edit rng, columns, cut, typos)
+    text += endings[rng.below(endings.size)] + cells.join(separator)
+    if cells.any(cell => not cell.is_empty()) { recorded.push(meant) }
+  }
+
+  (if rng.chance(0.5) { text + "\n" } else { text }, recorded)
+}
+
 test "every line after the headings is a counted cut or a blank row, or the log is refused" {
   set_time_limit(120s)
   var accepted = 0
-  for seed in 0..20_000 {
-    var rng = random.new(u64(seed)), columns: List<Text> = ["speed", "power", "outcome", "note"]
-    rng.shuffle(edit columns)
-    separator = [",", ";", "\t", "|"][rng.below(4)]
-    var text = columns.join(separator), recorded = List<Cut?>()
-    for cut in random_log(u64(seed)).first_items(rng.between(1, 4)) {
-      (cells, meant) = typed_line(edit rng, columns, cut)
-      text += ["\n", "\n", "\r\n", "\r"][rng.below(4)] + cells.join(separator)
-      if cells.any(cell => not cell.is_empty()) { recorded.push(meant) }
-    }
-
+  for seed in 0..80_000 {
+    (text, recorded) = typed_log(u64(seed))
     found = parse(text) catch _ { continue }
     expect (text, found.map(cut => some(cut))) == (text, recorded)
     accepted += 1
   }
 
-  expect accepted > 500
+  expect accepted > 2000
 }
 
 test "a quoted cell with a line break is refused at its row's first line, whatever it holds" {
