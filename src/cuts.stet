@@ -1,5 +1,4 @@
 // Reads the shop's log of test cuts.
-import arrays
 import csv
 import unicode
 import ./plane { Level, Setting, max_level }
@@ -113,7 +112,8 @@ const column_names: [Str; 3] = ["speed", "power", "outcome"]
 data Columns { speed: Size, power: Size, outcome: Size, count: Size }
 
 fn find_columns(headings: Row) -> Columns {
-  [speed, power, outcome] = arrays.map(column_names, name => find_column(headings, name))
+  [speed, power, outcome] =
+    column_names.map(name => find_column(headings, name)) else panic("there are three names")
   Columns { speed, power, outcome, count: headings.cells.size }
 }
 
